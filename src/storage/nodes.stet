@@ -1,0 +1,109 @@
+// The nodes of B+ trees, in a file that only grows. A node never changes once it's written, so a
+// link to a root is a snapshot of its whole tree.
+import bytes { Bytes }
+import crc
+import io
+import lru
+
+const cache_bytes = 64 << 20
+const write_buffer_bytes = 1 << 20
+
+// A file doesn't hold what was written to it.
+pub data Damaged { problem: Text }
+
+// Where a node is, and a summary of the tree below it.
+pub data Link {
+  offset: Size,
+  size: Size,
+  checksum: u32,
+  height: Size,  // 0 for a leaf
+  entry_count: Size,
+  tree_bytes: Size,  // the size of this node and all those below it
+}
+
+// A list of byte strings that's stored end to end, so that reading a node allocates very little.
+pub data Strings { bytes: List<u8> = [], ends: List<Size> = [] }
+
+pub fn Strings.count(self) -> Size { @ends.size }
+
+pub fn Strings.at(self, index: Int) -> [u8] {
+  start = if index == 0 { 0 } else { @ends[index - 1] }
+  @bytes[start..@ends[index]]
+}
+
+pub fn Strings.push(edit self, string: [u8]) {
+  @bytes.extend(string)
+  @ends.push(@bytes.size)
+}
+
+// Returns how many of the strings, which have to be sorted, are less than `bound`.
+pub fn Strings.count_below(self, bound: [u8]) -> Int {
+  var low = 0, high = Int(@count())
+  while low < high {
+    middle = (low + high) / 2
+    if @at(middle) < bound { low = middle + 1 } else { high = middle }
+  }
+
+  low
+}
+
+// The keys ascend. A leaf has a value for each. A branch has a child for each, and the key is the
+// first one in that child's tree.
+pub data Node {
+  keys: Strings = Strings {},
+  values: Strings = Strings {},
+  children: List<Link> = [],
+}
+
+Node is Bytes { is_saved = true }
+
+pub fn Node.is_leaf(self) -> Bool { @children.is_empty() }
+
+pub type NodeFile {
+  file: io.File,
+  pub readonly end: Size,    // where the next node will go
+  unwritten: List<u8> = [],  // the bytes just before `end`
+  cache: lru.Lru<Int, Frozen<Node>>,
+}
+
+pub fn NodeFile.new(take file: io.File, end: Size) -> NodeFile {
+  NodeFile { file, end, cache: lru.Lru.new(max_entries: cache_bytes, max_weight: cache_bytes) }
+}
+
+// A node that was just appended can be read only after `flush`.
+pub fn NodeFile.read(edit self, link: Link) -> Frozen<Node> {
+  if @cache.get(link.offset) is some(node) { return node }
+
+  stored = @file.read_exact(link.offset, link.size) else fail @damaged(link, "is cut short")
+  if crc.crc32c(0, stored) != link.checksum { fail @damaged(link, "fails its checksum") }
+  node = Frozen.of(bytes.try_decode<Node>(stored) else fail @damaged(link, "can't be decoded"))
+  _ = @cache.put(link.offset, node, weight: link.size)
+  node
+}
+
+fn NodeFile.damaged(self, link: Link, problem: Str) -> Damaged {
+  Damaged { problem: "the node at byte {link.offset} of {@file.name} {problem}" }
+}
+
+pub fn NodeFile.append(edit self, node: Node) -> Link {
+  stored = bytes.encode(node)
+  link = Link {
+    offset: @end,
+    size: stored.size,
+    checksum: crc.crc32c(0, stored),
+    height: if node.children.first() is some(child) { child.height + 1 } else { 0 },
+    entry_count: node.values.count() + node.children.sum(child => child.entry_count),
+    tree_bytes: stored.size + node.children.sum(child => child.tree_bytes),
+  }
+
+  @unwritten.extend(stored)
+  @end += stored.size
+  if @unwritten.size >= write_buffer_bytes { @flush() }
+  link
+}
+
+pub fn NodeFile.flush(edit self) {
+  if @unwritten.is_empty() { return }
+  @file.write_at(@end - @unwritten.size, @unwritten)
+  @unwritten.clear()
+}
