@@ -107,3 +107,12 @@ pub fn NodeFile.flush(edit self) {
   @file.write_at(@end - @unwritten.size, @unwritten)
   @unwritten.clear()
 }
+
+// Makes every node that has been appended durable.
+pub fn NodeFile.sync(edit self) {
+  @flush()
+  @file.sync()
+}
+
+// Returns how many bytes the file holds, which is less than `end` until a node is written there.
+pub fn NodeFile.size(self) -> Size { @file.size() }

@@ -1,0 +1,106 @@
+// A folder of named trees that change together or not at all.
+//
+// The file `nodes-N` has the trees' nodes, and the small file `head` has the links to their roots.
+// A transaction appends nodes, syncs them, and then replaces the head. Until then nothing leads to
+// its nodes, so a crash leaves nothing to repair, and readers need no lock.
+import bytes { Bytes }
+import crc
+import io
+import ./building { Builder, Edit }
+import ./nodes { Damaged, NodeFile }
+import ./trees { Tree }
+
+// A transaction starts on a new page, so that a torn write can't reach what has been committed.
+const page_bytes = 4096
+
+// The folder has no store in it.
+pub data Missing {}
+
+data Head {
+  file_number: Size = 1,
+  end: Size = 0,  // any bytes past this are from a transaction that didn't commit
+  catalog: Text = "",
+  trees: Map<Text, Tree> = Map(),
+}
+
+Head is Bytes { is_saved = true }
+
+fn read_head(folder: Path) -> Head? {
+  stored = io.read("{folder}/head") catch io.Error { reason: :missing, .. } { return none }
+  if stored.size < 4 or stored.le32(0) != crc.crc32c(0, stored[4..]) {
+    fail Damaged { problem: "the head fails its checksum" }
+  }
+
+  bytes.try_decode<Head>(stored[4..]) else fail Damaged { problem: "the head can't be decoded" }
+}
+
+fn nodes_path(folder: Path, file_number: Size) -> Path { "{folder}/nodes-{file_number}" }
+
+fn is_nodes_name(name: Str) -> Bool { name.strip_prefix("nodes-")?.to_u64() is not none }
+
+// The trees as they were at one commit, along with a transaction's own changes.
+pub type Store { head: Head, pub file: NodeFile }
+
+// Opens the latest commit, to read it.
+pub fn open(folder: Path) -> Store {
+  head = read_head(folder) else fail Missing {}
+  file = io.open(nodes_path(folder, head.file_number))
+  Store { file: NodeFile.new(file, head.end), head }
+}
+
+// The text that describes the trees, which is up to the caller.
+pub fn Store.catalog(self) -> Str { @head.catalog }
+pub fn Store.set_catalog(edit self, catalog: Str) { @head.catalog = catalog }
+
+// A tree that has never been written is empty.
+pub fn Store.tree(self, name: Str) -> Tree { @head.trees.get(name) else Tree {} }
+
+// Makes edits to a tree, in a transaction. No two may have the same key.
+pub fn Store.apply(edit self, name: Str, take edits: List<Edit>) {
+  edits.sort_by(next => next.key[..])
+  @head.trees[name] = Builder.new().apply(edit @file, @tree(name), edits)
+}
+
+// Runs a transaction, while other writers wait. Nothing is changed if `change` fails.
+pub fn update<E>(folder: Path, may_create: Bool = false, change: fn(edit Store) fails E) {
+  if may_create { io.make_folders(folder) } else if not io.exists(folder) { fail Missing {} }
+  _lock = io.lock("{folder}/")
+
+  var store = open_to_write(folder, may_create)
+  change(edit store)
+  store.commit(folder)
+}
+
+fn open_to_write(folder: Path, may_create: Bool) -> Store {
+  head = read_head(folder) else return start_store(folder, may_create)
+  file = io.open_to_write(nodes_path(folder, head.file_number), create: false)
+  size = file.size()
+  if size < head.end { fail Damaged { problem: "{file.name} is cut short" } }
+  if size > head.end { file.resize(head.end) }
+
+  Store { file: NodeFile.new(file, head.end.round_up(page_bytes)), head }
+}
+
+fn start_store(folder: Path, may_create: Bool) -> Store {
+  // Starting afresh would overwrite data that a backup of the head could still reach.
+  if io.list(folder).any(entry => is_nodes_name(entry.name) and entry.stat.size > 0) {
+    fail Damaged { problem: "the head is missing" }
+  }
+
+  if not may_create { fail Missing {} }
+
+  var store = Store {
+    head: Head {},
+    file: NodeFile.new(io.open_to_write(nodes_path(folder, 1)), 0),
+  }
+
+  store.commit(folder)
+  store
+}
+
+fn Store.commit(edit self, folder: Path) {
+  @file.sync()
+  @head.end = @file.size()
+  encoded = bytes.encode(@head)
+  io.save("{folder}/head", concat([crc.crc32c(0, encoded).le_bytes(), encoded]))
+}

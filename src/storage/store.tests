@@ -1,0 +1,79 @@
+import system { FakeDisk }
+
+with Fs, Disk, FileInfo, FileControl = FakeDisk.new()
+
+data Refused {}
+
+// Sets the same key in two trees, so that half a transaction would show.
+fn set_both(value: Str) {
+  update("db", may_create: true, (edit store) => {
+    for name in ["left", "right"] {
+      store.apply(name, [Edit { key: [1], value: copy value.bytes }])
+    }
+  })
+}
+
+fn both_in(edit store: Store) -> List<Text> {
+  ["left", "right"].map(name => {
+    store.tree(name).get(edit store.file, [1]).map(entry => entry.value().utf8_lossy()) else "none"
+  })
+}
+
+fn both() -> List<Text> {
+  var store = open("db")
+  both_in(edit store)
+}
+
+test "a commit is there when the store is opened again" {
+  expect open("db") fails Missing {}
+  expect update("db", _ => {}) fails Missing {}
+  set_both("a")
+  expect both() == ["a", "a"]
+}
+
+test "a reader keeps its snapshot while others commit" {
+  set_both("a")
+  var reader = open("db")
+  set_both("b")
+  expect both_in(edit reader) == ["a", "a"] and both() == ["b", "b"]
+}
+
+test "a transaction that fails changes nothing" {
+  set_both("a")
+  expect update("db", (edit store) => {
+    store.apply("left", [Edit { key: [1], value: none }])
+    fail Refused {}
+  }) fails Refused {}
+
+  expect both() == ["a", "a"]
+}
+
+test "a power cut leaves the old commit or the new one" {
+  set_both("a")
+  Disk.power_loss_after = each(0..12)
+  is_committed = {
+    set_both("b")
+    true
+  } catch _ {
+    false
+  }
+
+  Disk.restart(each(0..10))
+
+  expect both() == ["b", "b"] or (not is_committed and both() == ["a", "a"])
+  set_both("c")
+  expect both() == ["c", "c"]
+}
+
+test "a damaged head is noticed" (position: u8) {
+  set_both("a")
+  edit head = Fs.files["db/head"]
+  head[Int(position) % head.size] ^= 1
+  expect open("db") fails Damaged { .. }
+}
+
+test "a store that has lost its head or its last nodes isn't written to" {
+  set_both("a")
+  if each(true, false) { io.remove("db/head") } else { Fs.files["db/nodes-1"].truncate(10) }
+  expect set_both("b") fails Damaged { .. }
+}
