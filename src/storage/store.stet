@@ -61,7 +61,8 @@ pub fn Store.apply(edit self, name: Str, take edits: List<Edit>) {
   @head.trees[name] = Builder.new().apply(edit @file, @tree(name), edits)
 }
 
-// Runs a transaction, while other writers wait. Nothing is changed if `change` fails.
+// Runs a transaction, while other writers wait. Nothing is changed if `change` fails. The one that
+// creates a store should only set the catalog, since nodes with no head are taken for damage.
 pub fn update<E>(folder: Path, may_create: Bool = false, change: fn(edit Store) fails E) {
   if may_create { io.make_folders(folder) } else if not io.exists(folder) { fail Missing {} }
   _lock = io.lock("{folder}/")
@@ -89,13 +90,7 @@ fn start_store(folder: Path, may_create: Bool) -> Store {
 
   if not may_create { fail Missing {} }
 
-  var store = Store {
-    head: Head {},
-    file: NodeFile.new(io.open_to_write(nodes_path(folder, 1)), 0),
-  }
-
-  store.commit(folder)
-  store
+  Store { head: Head {}, file: NodeFile.new(io.open_to_write(nodes_path(folder, 1)), 0) }
 }
 
 fn Store.commit(edit self, folder: Path) {

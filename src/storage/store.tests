@@ -6,7 +6,11 @@ data Refused {}
 
 // Sets the same key in two trees, so that half a transaction would show.
 fn set_both(value: Str) {
-  update("db", may_create: true, (edit store) => {
+  if not io.exists("db") {
+    update("db", may_create: true, _ => {})
+  }
+
+  update("db", (edit store) => {
     for name in ["left", "right"] {
       store.apply(name, [Edit { key: [1], value: copy value.bytes }])
     }
@@ -75,5 +79,5 @@ test "a damaged head is noticed" (position: u8) {
 test "a store that has lost its head or its last nodes isn't written to" {
   set_both("a")
   if each(true, false) { io.remove("db/head") } else { Fs.files["db/nodes-1"].truncate(10) }
-  expect set_both("b") fails Damaged { .. }
+  expect update("db", may_create: each(true, false), _ => {}) fails Damaged { .. }
 }
