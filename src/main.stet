@@ -4,6 +4,7 @@ import io
 import scan
 import system
 import ./catalog
+import ./changes
 import ./storage/nodes
 import ./storage/store
 
@@ -13,6 +14,7 @@ data Options { command: Command }
 type Command =
   | define(database: cli.File, schema: cli.FileOrDash)  // create a database from a schema
   | schema(database: cli.File)                          // print the schema
+  | write(database: cli.File, changes: cli.FileOrDash)  // put and delete rows, all or nothing
 
 Options is cli.Cli { command as "COMMAND" }
 
@@ -26,6 +28,7 @@ fn run(command: Command) {
   match command {
     :define(folder, file) => catalog.define(folder.path(), read_text(file))
     :schema(folder) => io.write_stdout(store.open(folder.path()).catalog())
+    :write(folder, file) => changes.write(folder.path(), io.reader_or_stdin(file.path()).read_all())
   }
 }
 
@@ -44,6 +47,7 @@ fn main() -> u8 {
   run(options.command) catch failure {
     return match failure {
       scan.ParseError(e) => report(:refused, "line {e.line}, column {e.column}: {e.message}")
+      changes.BadChange(e) => report(:refused, "line {e.line_number}: {e.problem}")
       catalog.Incompatible(e) => report(:refused, e.problem)
       store.Missing(_) => report(:unavailable, "there's no database in that folder")
       io.Error(e) => report(:unavailable, e.unquoted())

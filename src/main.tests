@@ -2,9 +2,23 @@
 import server/scenarios { CommandResult, check_all_or_nothing, run_command }
 
 const blog_schema: [u8] = embed "../examples/blog.schema"
+const blog_rows: [u8] = embed "../examples/blog.jsonl"
 
 fn with_files(scene: fn()) {
-  scenarios.run(main, autostart: false, files: [("schema", blog_schema)], scene)
+  scenarios.run(
+    main,
+    autostart: false,
+    files: [("schema", blog_schema), ("rows", blog_rows)],
+    scene,
+  )
+}
+
+fn with_blog(scene: fn()) {
+  with_files(() => {
+    expect run_command("define db schema") == CommandResult {}
+    expect run_command("write db rows") == CommandResult {}
+    scene()
+  })
 }
 
 fn failure(exit_code: Int, message: Str) -> CommandResult {
@@ -33,4 +47,12 @@ test "a schema that can't be read creates nothing" with scenarios {
 
 test "whatever fails, a database is created whole or not at all" with scenarios {
   with_files(() => check_all_or_nothing("define db schema", reads: ["schema db"]))
+}
+
+test "a bad change is reported with its line" with scenarios {
+  with_blog(() => {
+    expect run_command("write db -", input: "\n" + `{"delete": "post", "key": 10}`)
+      == failure(1, "line 2: delete: isn't a table")
+    expect run_command("write other rows") == failure(2, "there's no database in that folder")
+  })
 }
