@@ -1,6 +1,9 @@
 // The tokens that schemas and requests share.
 import scan { Scanner }
 
+// Deeper input is refused, since it could overflow the stack.
+pub const max_nesting = 500
+
 const name_bytes = ascii_set_where(c => c is 'a'..='z' | 'A'..='Z' | '0'..='9' | '_')
 
 pub fn scanner(text: Str) -> Scanner { scan.new(text, scan.Comments { line: "#" }) }
@@ -23,4 +26,12 @@ pub fn eat_keyword(edit input: Scanner, keyword: Str) -> Bool {
 pub fn next_offset(edit input: Scanner) -> Size {
   _ = input.skip_to_token()
   input.offset()
+}
+
+// Returns none unless a 64-bit integer comes next.
+pub fn eat_int(edit input: Scanner) -> Int? {
+  start = next_offset(edit input)
+  _ = input.eat("-")
+  input.skip_while(name_bytes)
+  input.text_since(start).to_int()
 }

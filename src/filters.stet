@@ -1,0 +1,139 @@
+// Conditions on a row, and the language that they're written in.
+import json
+import scan { Scanner }
+import ./schema { Column, Table }
+import ./syntax { eat_keyword, next_offset, read_name }
+import ./values { Row, Value }
+
+// A symbol comes before any other that it starts with, so that the parser can try them in order.
+pub table Operator | symbol: Str {
+  equal            | "="
+  not_equal        | "!="
+  at_most          | "<="
+  less             | "<"
+  at_least         | ">="
+  greater          | ">"
+}
+
+pub type Filter =
+  | compare(column: Size, operator: Operator, value: Value)
+  | one_of(column: Size, values: Set<Value>)
+  | negation(Filter)
+  | all_of(List<Filter>)
+  | any_of(List<Filter>)
+
+// Null equals itself, and is neither less nor greater than anything.
+fn Operator.holds(self, left: Value, right: Value) -> Bool {
+  match self {
+    :equal => left == right
+    :not_equal => left != right
+    _ if left is :null or right is :null => false
+    :at_most => not right.is_before(left)
+    :less => left.is_before(right)
+    :at_least => not left.is_before(right)
+    :greater => right.is_before(left)
+  }
+}
+
+pub fn Filter.accepts(self, row: Row) -> Bool {
+  match self {
+    :compare(column, operator, value) => operator.holds(row[column], value)
+    :one_of(column, values) => values.has(row[column])
+    :negation(inner) => not inner.accepts(row)
+    :all_of(parts) => parts.all(part => part.accepts(row))
+    :any_of(parts) => parts.any(part => part.accepts(row))
+  }
+}
+
+// Returns conditions that all hold just when this filter does, with no `and` at their top.
+pub fn Filter.conditions(self) -> List<Filter> {
+  if self is :all_of(parts) { parts.flat_map(part => part.conditions()) } else { [self] }
+}
+
+// Reads a filter on the rows of `source`. `not` binds tighter than `and`, and that than `or`.
+pub fn read(edit input: Scanner, source: Table) -> Filter {
+  var choices: List<Filter> = [read_all_of(edit input, source)]
+  while eat_keyword(edit input, "or") { choices.push(read_all_of(edit input, source)) }
+  if choices.size == 1 { choices.remove(0) } else { :any_of(choices) }
+}
+
+fn read_all_of(edit input: Scanner, source: Table) -> Filter {
+  var parts: List<Filter> = [read_term(edit input, source)]
+  while eat_keyword(edit input, "and") { parts.push(read_term(edit input, source)) }
+  if parts.size == 1 { parts.remove(0) } else { :all_of(parts) }
+}
+
+fn read_term(edit input: Scanner, source: Table) -> Filter {
+  max_depth syntax.max_nesting
+
+  if eat_keyword(edit input, "not") { return :negation(read_term(edit input, source)) }
+  if not input.eat_token("(") { return read_comparison(edit input, source) }
+
+  inner = read(edit input, source)
+  input.expect_token(")")
+  inner
+}
+
+fn read_comparison(edit input: Scanner, source: Table) -> Filter {
+  number = schema.column_named(source, read_name(edit input, "a column"), input)
+  column = source.columns[number]
+  if eat_keyword(edit input, "in") { return :one_of(number, read_values(edit input, column)) }
+
+  for operator in Operator.all {
+    if not input.eat_token(operator.symbol) { continue }
+    offset = next_offset(edit input)
+    value = read_value(edit input, column)
+    if value is :null and operator is not :equal | :not_equal {
+      fail input.error_at(offset, "null can only be compared by = or !=")
+    }
+
+    return :compare(number, operator, value)
+  }
+
+  if column.kind is not :bool { fail input.error("expected a comparison, such as = or <") }
+  :compare(number, :equal, :bool(true))
+}
+
+fn read_values(edit input: Scanner, column: Column) -> Set<Value> {
+  var values = Set<Value>()
+  input.expect_token("(")
+  if input.eat_token(")") { return values }
+
+  loop {
+    values.add(read_value(edit input, column))
+    if not input.eat_token(",") { break }
+  }
+
+  input.expect_token(")")
+  values
+}
+
+fn read_value(edit input: Scanner, column: Column) -> Value {
+  if eat_keyword(edit input, "null") { return :null }
+
+  offset = next_offset(edit input)
+  value: Value? = match column.kind {
+    :int => syntax.eat_int(edit input).map(number => Value.int(number))
+    :text => eat_quoted(edit input).map(text => Value.text(text))
+    :bool if eat_keyword(edit input, "true") => Value.bool(true)
+    :bool if eat_keyword(edit input, "false") => Value.bool(false)
+    :bool => none
+  }
+
+  value else fail input.error_at(
+    offset,
+    "expected a value of type {column.kind.name} for {column.name}",
+  )
+}
+
+// Reads a text that's quoted as in JSON.
+fn eat_quoted(edit input: Scanner) -> Text? {
+  start = input.offset()
+  if not input.eat(`"`) { return none }
+  while not input.eat(`"`) {
+    _ = input.eat(`\`)
+    _ = try input.next()
+  }
+
+  json.unquote(input.text_since(start))
+}
