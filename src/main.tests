@@ -1,8 +1,6 @@
 // These tests run the real main on a simulated machine.
 import server/scenarios { CommandResult, check_all_or_nothing, run_command }
-
-const blog_schema: [u8] = embed "../examples/blog.schema"
-const blog_rows: [u8] = embed "../examples/blog.jsonl"
+import ./samples { blog_rows, blog_schema }
 
 fn with_files(scene: fn()) {
   scenarios.run(

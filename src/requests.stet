@@ -1,0 +1,131 @@
+// A request for nested records, and the language that it's written in:
+//
+//     authors(where country = "UK" order by name) {
+//       name
+//       latest: posts(order by published desc limit 3) { title }
+//     }
+import scan { Scanner }
+import ./filters { Filter }
+import ./schema { Relation, Schema, Table }
+import ./storage/trees { Direction }
+import ./syntax { eat_keyword, next_offset, read_name }
+import ./values { Row }
+
+pub data OrderTerm { column: Size, direction: Direction }
+
+// Which rows of a table each parent gets. The order ends with the table's key, so no rows tie.
+pub data Selection { table: Size, filter: Filter, order: List<OrderTerm>, limit: Size? }
+
+// Returns bytes that sort as the rows should.
+pub fn Selection.sort_key(self, row: Row) -> List<u8> {
+  var key = List<u8>()
+  for term in @order {
+    start = key.size
+    row[term.column].add_key(edit key)
+    if term.direction is :descending {
+      for edit byte in key[start..] { byte = ~byte }
+    }
+  }
+
+  key
+}
+
+pub data Request { selection: Selection, fields: List<Field> }
+pub data Field { name: Text, content: Content }
+pub type Content = column(Size) | children(Relation, Request)
+
+pub fn parse(text: Str, declared: Schema) -> Request {
+  var input = syntax.scanner(text)
+  root = schema.table_named(declared, read_name(edit input, "a table"), input)
+  request = read_request(edit input, declared, root)
+  input.expect_end()
+  request
+}
+
+fn read_request(edit input: Scanner, declared: Schema, number: Size) -> Request {
+  max_depth syntax.max_nesting
+
+  source = declared.tables[number]
+  selection = read_selection(edit input, source, number)
+  var fields = List<Field>()
+  if not input.eat_token(`{`) {
+    for index, column in source.columns {
+      fields.push(Field { name: column.name, content: :column(index) })
+    }
+
+    return Request { selection, fields }
+  }
+
+  while not input.eat_token("}") {
+    offset = next_offset(edit input)
+    field = read_field(edit input, declared, source)
+    if fields.any(earlier => earlier.name == field.name) {
+      fail input.error_at(offset, "{field.name} is asked for twice, so give one another name")
+    }
+
+    fields.push(field)
+    _ = input.eat_token(",")
+  }
+
+  Request { selection, fields }
+}
+
+fn read_field(edit input: Scanner, declared: Schema, source: Table) -> Field {
+  label = read_name(edit input, "a field or }")
+  name = if input.eat_token(":") { read_name(edit input, "a column or a relation") } else { label }
+  if source.find_column(name.text) is some(column) {
+    return Field { name: label.text, content: :column(column) }
+  }
+
+  relation = source.relations.first_where(each => each.name == name.text)
+    else fail input.error_at(name.offset, "{source.name} has no column or relation {name.text}")
+  children = read_request(edit input, declared, relation.child_table)
+  Field { name: label.text, content: :children(relation, children) }
+}
+
+fn read_selection(edit input: Scanner, source: Table, number: Size) -> Selection {
+  var filter = Filter.all_of([]), order = List<OrderTerm>(), limit: Size? = none
+  if input.eat_token("(") {
+    if eat_keyword(edit input, "where") { filter = filters.read(edit input, source) }
+    if eat_keyword(edit input, "order") { order = read_order(edit input, source) }
+    if eat_keyword(edit input, "limit") { limit = read_limit(edit input) }
+    if not input.eat_token(")") {
+      fail input.error("expected where, order by and limit, in that order, or )")
+    }
+  }
+
+  Selection { table: number, filter, order: ending_with_key(order, source.key), limit }
+}
+
+fn read_order(edit input: Scanner, source: Table) -> List<OrderTerm> {
+  if not eat_keyword(edit input, "by") { fail input.error("expected by") }
+
+  var order = List<OrderTerm>()
+  loop {
+    name = read_name(edit input, "a column")
+    column = schema.column_named(source, name, input)
+    if order.any(term => term.column == column) {
+      fail input.error_at(name.offset, "the order has {name.text} twice")
+    }
+
+    is_descending = not eat_keyword(edit input, "asc") and eat_keyword(edit input, "desc")
+    order.push(OrderTerm {
+      column,
+      direction: if is_descending { :descending } else { :ascending },
+    })
+
+    if not input.eat_token(",") { return order }
+  }
+}
+
+// The key follows the last term's direction, so that one pass over an index can give the order.
+fn ending_with_key(order: [OrderTerm], key: Size) -> List<OrderTerm> {
+  if order.find_where(term => term.column == key) is some(at) { return copy order[..at + 1] }
+  order + [OrderTerm { column: key, direction: order.last()?.direction else :ascending }]
+}
+
+fn read_limit(edit input: Scanner) -> Size {
+  offset = next_offset(edit input)
+  if syntax.eat_int(edit input) is some(number) and Size.of(number) is some(limit) { return limit }
+  fail input.error_at(offset, "expected a limit from 0 to 2^56")
+}
