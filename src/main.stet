@@ -5,6 +5,7 @@ import scan
 import system
 import ./catalog
 import ./changes
+import ./queries
 import ./storage/nodes
 import ./storage/store
 
@@ -15,20 +16,27 @@ type Command =
   | define(database: cli.File, schema: cli.FileOrDash)  // create a database from a schema
   | schema(database: cli.File)                          // print the schema
   | write(database: cli.File, changes: cli.FileOrDash)  // put and delete rows, all or nothing
+  // print nested records as JSON. A request of - is read from standard input
+  | query(database: cli.File, request: Text)
 
 Options is cli.Cli { command as "COMMAND" }
 
-fn read_text(file: cli.FileOrDash) -> Text {
-  reader = io.reader_or_stdin(file.path())
+// Reads standard input if there's no path.
+fn read_text(path: Path?) -> Text {
+  reader = io.reader_or_stdin(path)
   name = reader.name
   reader.read_all().into_text() else fail io.Error { path: name, reason: :not_utf8 }
 }
 
 fn run(command: Command) {
   match command {
-    :define(folder, file) => catalog.define(folder.path(), read_text(file))
+    :define(folder, file) => catalog.define(folder.path(), read_text(file.path()))
     :schema(folder) => io.write_stdout(store.open(folder.path()).catalog())
     :write(folder, file) => changes.write(folder.path(), io.reader_or_stdin(file.path()).read_all())
+    :query(folder, request) => {
+      text = if request == "-" { read_text(none) } else { request }
+      io.with_stdout(write => queries.answer(store.open(folder.path()), text, write))
+    }
   }
 }
 
@@ -47,6 +55,7 @@ fn main() -> u8 {
   run(options.command) catch failure {
     return match failure {
       scan.ParseError(e) => report(:refused, "line {e.line}, column {e.column}: {e.message}")
+      TooDeep(_) => report(:refused, "the request is nested too deeply")
       changes.BadChange(e) => report(:refused, "line {e.line_number}: {e.problem}")
       catalog.Incompatible(e) => report(:refused, e.problem)
       store.Missing(_) => report(:unavailable, "there's no database in that folder")

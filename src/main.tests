@@ -1,6 +1,11 @@
 // These tests run the real main on a simulated machine.
+import json
+import shlex
 import server/scenarios { CommandResult, check_all_or_nothing, run_command }
 import ./samples { blog_rows, blog_schema }
+
+const latest_request: [u8] = embed "../examples/latest.request"
+const latest_result: [u8] = embed "../examples/latest.json"
 
 fn with_files(scene: fn()) {
   scenarios.run(
@@ -52,5 +57,42 @@ test "a bad change is reported with its line" with scenarios {
     expect run_command("write db -", input: "\n" + `{"delete": "post", "key": 10}`)
       == failure(1, "line 2: delete: isn't a table")
     expect run_command("write other rows") == failure(2, "there's no database in that folder")
+  })
+}
+
+test "authors come with their latest posts, and those with their comments" with scenarios {
+  with_blog(() => {
+    expect run_command("query db -", input: latest_request)
+      == CommandResult { stdout: latest_result.utf8_lossy() }
+  })
+}
+
+fn answer_to(request: Str) -> Text {
+  json.normalize(run_command(shlex.join(["query", "db", request])).stdout)
+}
+
+test "sibling lists don't multiply each other" with scenarios {
+  with_blog(() => {
+    expect answer_to(`posts(where id = 12) { a: comments { id } b: comments { id } }`)
+      == `[{"a":[{"id":100},{"id":101}],"b":[{"id":100},{"id":101}]}]`
+  })
+}
+
+test "a single child that's filtered out or deleted is null, and its parent stays" with scenarios {
+  with_blog(() => {
+    expect answer_to(`comments { author(where country = "US") { id } }`)
+      == `[{"author":{"id":2}},{"author":null},{"author":null}]`
+    expect run_command("write db -", input: `{"delete": "posts", "key": 12}`) == CommandResult {}
+    expect answer_to(`comments { post { id } }`)
+      == `[{"post":null},{"post":null},{"post":{"id":13}}]`
+  })
+}
+
+test "a bad request is reported with its place" with scenarios {
+  with_blog(() => {
+    expect run_command("query db -", input: `authors { title }`)
+      == failure(1, "line 1, column 11: authors has no column or relation title")
+    expect run_command("query db -", input: "posts(where " + "(".repeat(600))
+      == failure(1, "the request is nested too deeply")
   })
 }

@@ -1,0 +1,91 @@
+// Runs a plan's flat queries.
+import ./batches { Batch }
+import ./plans { FlatQuery, Join, Parent, Plan }
+import ./schema { Schema }
+import ./storage/store { Store }
+import ./tables
+import ./values { Row, Value }
+
+// A row of a query's own table, and then one for each of its joins, or none if that found nothing.
+pub type FlatRow = List<Frozen<Row>?>
+
+// What a flat query returned: a list for each parent key that it was given.
+pub data Answer { lists: Map<Value, List<FlatRow>> }
+
+// Returns an answer for each of the plan's queries.
+pub fn run(edit database: Store, declared: Schema, plan: Plan) -> List<Answer> {
+  claim if succeeds {
+    run_query.calls.size == plan.queries.size and result.size == plan.queries.size
+  }
+
+  var answers = List<Answer>()
+  for query in plan.queries {
+    keys: List<Value> = if query.parent is some(parent) {
+      parent_keys(answers[parent.place.query], parent)
+    } else {
+      [batches.top_key]
+    }
+
+    answers.push(run_query(edit database, declared, query, keys))
+  }
+
+  answers
+}
+
+// Returns the value by which a row finds its children. A null is related to nothing.
+pub fn key_in(row: FlatRow, parent: Parent) -> Value? {
+  key = (try row[parent.place.part])[parent.relation.parent_column]
+  if key is :null { none } else { key }
+}
+
+// Parents that have the same key share one list, which is only fetched once.
+fn parent_keys(parents: Answer, parent: Parent) -> List<Value> {
+  var keys = List<Value>()
+  for _, rows in parents.lists { keys.append(rows.filter_map(row => key_in(row, parent))) }
+  keys.sort_with((a, b) => a.is_before(b))
+  keys.dedup()
+  keys
+}
+
+fn run_query(edit database: Store, declared: Schema, query: FlatQuery, keys: [Value]) -> Answer {
+  selection = query.source.selection
+  var batch = Batch.new(selection, query.parent?.relation.child_column, keys)
+  var cursor = database.tree(declared.tables[selection.table].name).all()
+  while cursor.next(edit database.file) is some(entry) {
+    _ = batch.offer(tables.decode_row(entry.value()))
+  }
+
+  // A join never drops a row, so it can wait until the limits have been applied.
+  var lists = Map<Value, List<FlatRow>>(), found = query.joins.map(_ => Map<Value, Frozen<Row>?>())
+  for key, candidates in take batch.finish() {
+    var rows = List<FlatRow>()
+    for candidate in take candidates {
+      var row: FlatRow = [Frozen.of(take candidate.row)]
+      for number, join in query.joins {
+        row.push(join_one(edit database, declared, join, row, edit found[number]))
+      }
+
+      rows.push(row)
+    }
+
+    lists[key] = rows
+  }
+
+  Answer { lists }
+}
+
+// Seeks a row's single child by its key, unless it's among those that were `found` before.
+fn join_one(
+  edit database: Store,
+  declared: Schema,
+  join: Join,
+  row: FlatRow,
+  edit found: Map<Value, Frozen<Row>?>,
+) -> Frozen<Row>? {
+  key = try key_in(row, join.parent)
+  selection = join.source.selection
+  found.get_or_insert_by(key, () => {
+    child = try tables.get(edit database, declared.tables[selection.table], key.key())
+    if selection.limit != 0 and selection.filter.accepts(child) { Frozen.of(child) } else { none }
+  })
+}

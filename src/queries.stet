@@ -1,0 +1,16 @@
+// Answers a request from one snapshot of a database.
+import io
+import ./catalog
+import ./execution
+import ./plans
+import ./requests
+import ./stitching
+import ./storage/store { Store }
+
+pub fn answer(take database: Store, text: Str, write: fn([u8]) fails io.Error) {
+  declared = catalog.schema_of(database)
+  request = requests.parse(text, declared)
+  plan = plans.flatten(request, declared.tables[request.selection.table].name)
+  answers = execution.run(edit database, declared, plan)
+  stitching.write_json(plan, answers, write)
+}

@@ -1,0 +1,78 @@
+// Puts the rows of the flat queries together as nested JSON.
+//
+// Parents may share a list, so the result can be far larger than the rows. It's written out in
+// pieces, and never held whole.
+import io
+import ./batches
+import ./execution { Answer, FlatRow }
+import ./plans { Member, Plan }
+
+const piece_bytes = 1 << 16
+
+type Stitcher { plan: read Plan, answers: [Answer], unwritten: Text = "" }
+
+// Each item of a list is on a line of its own.
+pub fn write_json(plan: Plan, answers: [Answer], write: fn([u8]) fails io.Error) {
+  var stitcher = Stitcher { plan, answers }
+  stitcher.add_list(answers[0].lists[batches.top_key], plan.members, 0, write)
+  write(stitcher.unwritten + "\n")
+}
+
+fn Stitcher.add_list(
+  edit self,
+  rows: [FlatRow],
+  members: [Member],
+  depth: Int,
+  write: fn([u8]) fails io.Error,
+) {
+  @unwritten.add("[")
+  for index, row in rows {
+    if index > 0 { @unwritten.add(",") }
+    @start_line(depth + 1)
+    @add_object(row, 0, members, depth + 1, write)
+    if @unwritten.size >= piece_bytes {
+      write(@unwritten)
+      @unwritten.clear()
+    }
+  }
+
+  if not rows.is_empty() { @start_line(depth) }
+  @unwritten.add("]")
+}
+
+fn Stitcher.start_line(edit self, depth: Int) {
+  @unwritten.add("\n")
+  for _ in 0..depth { @unwritten.add("  ") }
+}
+
+fn Stitcher.add_object(
+  edit self,
+  row: FlatRow,
+  part: Size,
+  members: [Member],
+  depth: Int,
+  write: fn([u8]) fails io.Error,
+) {
+  values = row[part] else return @unwritten.add("null")
+
+  @unwritten.add(`{`)
+  for index, member in members {
+    if index > 0 { @unwritten.add(", ") }
+    @unwritten.add("\"{member.name}\": ")  // A name has nothing that JSON would escape.
+    match member.origin {
+      :column(column) => values[column].add_json(edit @unwritten)
+      :joined(child_part, inner) => @add_object(row, child_part, inner, depth, write)
+      :listed(query, inner) => @add_list(children(@plan, @answers, query, row), inner, depth, write)
+    }
+  }
+
+  @unwritten.add("}")
+}
+
+fn children(plan: Plan, answers: [Answer], query: Size, row: FlatRow) -> [FlatRow] {
+  from answers
+
+  parent = plan.queries[query].parent else panic("only the top level has no parent")
+  key = execution.key_in(row, parent) else return []
+  answers[query].lists.get(key) else panic("a query has a list for each of its parents")
+}
