@@ -1,7 +1,8 @@
 // Runs a plan's flat queries.
 import ./batches { Batch }
 import ./plans { FlatQuery, Join, Parent, Plan }
-import ./schema { Schema }
+import ./routes { Route }
+import ./schema { Schema, Table }
 import ./storage/store { Store }
 import ./tables
 import ./values { Row, Value }
@@ -49,11 +50,11 @@ fn parent_keys(parents: Answer, parent: Parent) -> List<Value> {
 
 fn run_query(edit database: Store, declared: Schema, query: FlatQuery, keys: [Value]) -> Answer {
   selection = query.source.selection
-  var batch = Batch.new(selection, query.parent?.relation.child_column, keys)
-  var cursor = database.tree(declared.tables[selection.table].name).all()
-  while cursor.next(edit database.file) is some(entry) {
-    _ = batch.offer(tables.decode_row(entry.value()))
-  }
+  source = declared.tables[selection.table]
+  parent_column = query.parent?.relation.child_column
+  route = routes.all(source, selection, parent_column)[0]
+  var batch = Batch.new(selection, parent_column, keys)
+  _ = read_rows(edit database, source, route, keys, edit batch)
 
   // A join never drops a row, so it can wait until the limits have been applied.
   var lists = Map<Value, List<FlatRow>>(), found = query.joins.map(_ => Map<Value, Frozen<Row>?>())
@@ -72,6 +73,35 @@ fn run_query(edit database: Store, declared: Schema, query: FlatQuery, keys: [Va
   }
 
   Answer { lists }
+}
+
+// Offers the batch the rows along a route, and returns how many it read.
+pub fn read_rows(
+  edit database: Store,
+  source: Table,
+  route: Route,
+  keys: [Value],
+  edit batch: Batch,
+) -> Int {
+  tree = database.tree(route.index.name)
+  direction = route.early_stop?.direction else :ascending
+  var rows_read = 0
+  for number in 0..route.range_count(keys) {
+    range = route.range(keys, number)
+    var cursor = tree.range(edit database.file, range.low, range.high, direction), matched = 0
+    while matched != route.early_stop?.limit and cursor.next(edit database.file) is some(entry) {
+      row = if route.is_table {
+        tables.decode_row(entry.value())
+      } else {
+        tables.indexed_row(edit database, source, entry.value())
+      }
+
+      rows_read += 1
+      if batch.offer(row) { matched += 1 }
+    }
+  }
+
+  rows_read
 }
 
 // Seeks a row's single child by its key, unless it's among those that were `found` before.

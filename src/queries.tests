@@ -3,7 +3,10 @@
 import json
 import random { Rng }
 import system { FakeDisk }
+import ./batches { Batch }
 import ./changes
+import ./routes
+import ./values { Value }
 
 with Fs, Disk, FileInfo, FileControl = FakeDisk.new()
 
@@ -179,13 +182,17 @@ fn Ask.position_of(self, record: Record) -> List<Int> {
   })
 }
 
-// Returns the objects that this level makes of some records of a table.
-fn Ask.objects(self, model: [List<Record>], number: Int, records: [Record]) -> List<Text> {
-  chosen = records
+fn Ask.chosen(self, records: [Record]) -> List<Record> {
+  ordered = records
     .filter(record => @tests.all(each => each.passes(record)))
     .sorted_by(record => @position_of(record))
 
-  chosen.first_items(@limit else chosen.size).map(record => {
+  copy ordered.first_items(@limit else ordered.size)
+}
+
+// Returns the objects that this level makes of some records of a table.
+fn Ask.objects(self, model: [List<Record>], number: Int, records: [Record]) -> List<Text> {
+  @chosen(records).map(record => {
     var members = members_of(record)
     for i, (link, inner) in @inner {
       key = record[Int(link.own)]
@@ -218,6 +225,43 @@ test "every answer is the one that a search for each parent gives" (seed: u64) {
       ask = random_ask(edit rng, 2)
       expected = "[{ask.objects(model, 0, model[0]).join(",")}]"
       expect json.normalize(output_for("t0{ask.spell()}")) == json.normalize(expected)
+    }
+  }
+}
+
+// The planner scans tables as small as these, so this tries the routes that it would pass over.
+test "every route gives each parent the rows that the model does" (seed: u64) {
+  var rng = random.new(seed), model = List.filled(2, List<Record>())
+  catalog.define("db", random_schema(edit rng))
+  for _ in 0..2 { changes.write("db", random_changes(edit rng, edit model)) }
+  var database = store.open("db")
+  declared = catalog.schema_of(database)
+
+  for _ in 0..60 {
+    ask = random_ask(edit rng, 0)
+    selection = requests.parse("t0{ask.spell()}", declared).selection
+    column: Size? = if rng.below(3) == 0 {
+      none
+    } else {
+      Size(Int(pick(edit rng, [Column.id, :parent, :number])))
+    }
+
+    parents: List<Cell> = if column is none { [none] } else { [-1, 0, 2, 7] }
+    keys = parents.map(parent => if parent is some(number) {
+      Value.int(number)
+    } else {
+      batches.top_key
+    })
+
+    for route in routes.all(declared.tables[0], selection, column) {
+      var batch = Batch.new(selection, column, keys)
+      _ = execution.read_rows(edit database, declared.tables[0], route, keys, edit batch)
+      lists = batch.finish()
+      for i, parent in parents {
+        related = model[0].filter(record => column.map(at => record[at] == parent) else true)
+        expect lists[keys[i]].map(kept => kept.row[0].json())
+          == ask.chosen(related).map(record => Column.id.spell(record[0]))
+      }
     }
   }
 }

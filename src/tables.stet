@@ -22,6 +22,12 @@ pub fn get(edit database: Store, source: Table, key: [u8]) -> Row? {
   decode_row(entry.value())
 }
 
+// Returns the row whose key an index holds.
+pub fn indexed_row(edit database: Store, source: Table, key: [u8]) -> Row {
+  get(edit database, source, key)
+    else fail Damaged { problem: "an index of {source.name} has a row that's gone" }
+}
+
 fn index_key(index: Index, row: Row) -> List<u8> {
   var key = List<u8>()
   for column in index.columns { row[column].add_key(edit key) }

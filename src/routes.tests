@@ -1,0 +1,36 @@
+import ./samples { blog, blog_request }
+
+const author_id: Size = 1
+
+// Returns the routes to some authors' posts that use the index on (author_id, published).
+fn indexed_routes(options: Str) -> List<Route> {
+  all(blog().tables[1], blog_request("posts({options})").selection, author_id)
+    .filter(route => not route.is_table)
+}
+
+fn stop_for(options: Str) -> Text {
+  indexed_routes(options)[0].early_stop.map(stop => "{stop.limit} {stop.direction.name}")
+    else "never"
+}
+
+test stop_for {
+  `order by published desc limit 3`            => "3 descending"
+  `order by author_id desc, published limit 3` => "3 ascending"
+  `where draft order by draft, published desc limit 3` => "3 descending"
+  `where published = "2026" limit 3`           => "3 ascending"
+  `order by published desc`                    => "never"
+  `order by published desc, id limit 3`        => "never"
+  `order by title limit 3`                     => "never"
+  `limit 3`                                    => "never"
+}
+
+test "a seek for each parent takes the tightest bounds" {
+  options = `where published >= "a" and published > "b" and published <= "y" and published < "z"`
+  [route] = indexed_routes(options) else panic("there's one route")
+  keys: List<Value> = [:int(4), :int(7)]
+  expect route.range_count(keys) == 2
+  expect route.range(keys, 1) == KeyRange {
+    low: key_after(Value.int(7).key() + Value.text("b").key()),
+    high: key_after(Value.int(7).key() + Value.text("y").key()),
+  }
+}
