@@ -1,5 +1,6 @@
 // Runs a plan's flat queries.
 import ./batches { Batch }
+import ./costs { Estimate }
 import ./plans { FlatQuery, Join, Parent, Plan }
 import ./routes { Route }
 import ./schema { Schema, Table }
@@ -10,8 +11,12 @@ import ./values { Row, Value }
 // A row of a query's own table, and then one for each of its joins, or none if that found nothing.
 pub type FlatRow = List<Frozen<Row>?>
 
-// What a flat query returned: a list for each parent key that it was given.
-pub data Answer { lists: Map<Value, List<FlatRow>> }
+// What a flat query returned, and how.
+pub data Answer {
+  lists: Map<Value, List<FlatRow>>,  // one for each parent key that it was given
+  estimates: List<Estimate>,         // The first is for the route that it took.
+  rows_read: Int,
+}
 
 // Returns an answer for each of the plan's queries.
 pub fn run(edit database: Store, declared: Schema, plan: Plan) -> List<Answer> {
@@ -52,9 +57,10 @@ fn run_query(edit database: Store, declared: Schema, query: FlatQuery, keys: [Va
   selection = query.source.selection
   source = declared.tables[selection.table]
   parent_column = query.parent?.relation.child_column
-  route = routes.all(source, selection, parent_column)[0]
+  estimates =
+    costs.rank(edit database, routes.all(source, selection, parent_column), selection, keys)
   var batch = Batch.new(selection, parent_column, keys)
-  _ = read_rows(edit database, source, route, keys, edit batch)
+  rows_read = read_rows(edit database, source, estimates[0].route, keys, edit batch)
 
   // A join never drops a row, so it can wait until the limits have been applied.
   var lists = Map<Value, List<FlatRow>>(), found = query.joins.map(_ => Map<Value, Frozen<Row>?>())
@@ -72,7 +78,7 @@ fn run_query(edit database: Store, declared: Schema, query: FlatQuery, keys: [Va
     lists[key] = rows
   }
 
-  Answer { lists }
+  Answer { lists, estimates, rows_read }
 }
 
 // Offers the batch the rows along a route, and returns how many it read.

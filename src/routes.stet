@@ -57,6 +57,11 @@ pub fn Route.is_seek(self) -> Bool { not @pins.is_empty() or not @bounds.is_empt
 
 pub fn Route.is_by_parent(self) -> Bool { @pins.has(:parent_key) }
 
+// Returns how many of the filter's conditions hold for every row on the route.
+pub fn Route.condition_count(self) -> Int {
+  @pins.count(pin => pin is not :parent_key) + @bounds.size
+}
+
 // Pins as many leading columns as it can, and bounds the next.
 fn narrowed(take route: Route, conditions: [Filter], parent_column: Size?) -> Route {
   for column in route.index.columns {
