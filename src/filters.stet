@@ -137,3 +137,20 @@ fn eat_quoted(edit input: Scanner) -> Text? {
 
   json.unquote(input.text_since(start))
 }
+
+// Writes the filter so that `read` would give it back.
+pub fn Filter.spell(self, source: Table) -> Text {
+  match self {
+    :compare(column, operator, value) =>
+      "{source.columns[column].name} {operator.symbol} {value.json()}"
+    :one_of(column, values) =>
+      "{source.columns[column].name} in ({values.map(value => value.json()).join(", ")})"
+    :negation(inner) => "not {inner.spell_as_term(source)}"
+    :all_of(parts) => parts.map(part => part.spell_as_term(source)).join(" and ")
+    :any_of(parts) => parts.map(part => part.spell_as_term(source)).join(" or ")
+  }
+}
+
+fn Filter.spell_as_term(self, source: Table) -> Text {
+  if self is :all_of(_) | :any_of(_) { "({@spell(source)})" } else { @spell(source) }
+}

@@ -1,7 +1,10 @@
+fn people() -> Table {
+  schema.parse(`table people { key id: int, name: text?, admin: bool }`).tables[0]
+}
+
 fn parse(text: Str) -> Filter {
-  people = schema.parse(`table people { key id: int, name: text?, admin: bool }`).tables[0]
   var input = syntax.scanner(text)
-  filter = read(edit input, people)
+  filter = read(edit input, people())
   input.expect_end()
   filter
 }
@@ -62,4 +65,9 @@ test "nested conjunctions are flattened" {
 
 test "a filter that's nested too deeply is refused" {
   expect parse("(".repeat(10_000)) fails TooDeep {}
+}
+
+test "a filter is written as it was read" {
+  text = `(id < 2 and not admin = true) or not (name in ("\n", null) or id != -1)`
+  expect parse(text).spell(people()) == text
 }

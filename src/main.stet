@@ -17,7 +17,11 @@ type Command =
   | schema(database: cli.File)                          // print the schema
   | write(database: cli.File, changes: cli.FileOrDash)  // put and delete rows, all or nothing
   // print nested records as JSON. A request of - is read from standard input
-  | query(database: cli.File, request: Text)
+  | query(database: cli.File, request: Text, Query)
+
+data Query {
+  plans: Bool,  // also print the flat queries, and how each read its table
+}
 
 Options is cli.Cli { command as "COMMAND" }
 
@@ -33,9 +37,9 @@ fn run(command: Command) {
     :define(folder, file) => catalog.define(folder.path(), read_text(file.path()))
     :schema(folder) => io.write_stdout(store.open(folder.path()).catalog())
     :write(folder, file) => changes.write(folder.path(), io.reader_or_stdin(file.path()).read_all())
-    :query(folder, request) => {
+    :query(folder, request, options) => {
       text = if request == "-" { read_text(none) } else { request }
-      io.with_stdout(write => queries.answer(store.open(folder.path()), text, write))
+      io.with_stdout(write => queries.answer(store.open(folder.path()), text, options.plans, write))
     }
   }
 }

@@ -6,6 +6,7 @@ import ./samples { blog_rows, blog_schema }
 
 const latest_request: [u8] = embed "../examples/latest.request"
 const latest_result: [u8] = embed "../examples/latest.json"
+const latest_plans: [u8] = embed "../examples/latest.plans"
 
 fn with_files(scene: fn()) {
   scenarios.run(
@@ -94,5 +95,12 @@ test "a bad request is reported with its place" with scenarios {
       == failure(1, "line 1, column 11: authors has no column or relation title")
     expect run_command("query db -", input: "posts(where " + "(".repeat(600))
       == failure(1, "the request is nested too deeply")
+  })
+}
+
+test "the flat plans follow the result" with scenarios {
+  with_blog(() => {
+    expect run_command("query db - --plans", input: latest_request).stdout.bytes
+      == concat([latest_result, "\n", latest_plans])
   })
 }

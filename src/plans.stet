@@ -30,6 +30,11 @@ pub type Origin =
 // Query 0 has the request's top level, and every other comes after the one that has its parents.
 pub data Plan { queries: List<FlatQuery>, members: List<Member> }
 
+pub fn Plan.source_at(self, place: Place) -> read Source {
+  query = @queries[place.query]
+  if place.part == 0 { query.source } else { query.joins[place.part - 1].source }
+}
+
 // The number of lists inside a request's objects, at any depth.
 pub spec fn nested_list_count(request: Request) -> Int {
   request.fields.sum(field => match field.content {

@@ -2,15 +2,17 @@
 import io
 import ./catalog
 import ./execution
+import ./explaining
 import ./plans
 import ./requests
 import ./stitching
 import ./storage/store { Store }
 
-pub fn answer(take database: Store, text: Str, write: fn([u8]) fails io.Error) {
+pub fn answer(take database: Store, text: Str, shows_plans: Bool, write: fn([u8]) fails io.Error) {
   declared = catalog.schema_of(database)
   request = requests.parse(text, declared)
   plan = plans.flatten(request, declared.tables[request.selection.table].name)
   answers = execution.run(edit database, declared, plan)
   stitching.write_json(plan, answers, write)
+  if shows_plans { write("\n" + explaining.describe(plan, answers, declared)) }
 }

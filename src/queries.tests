@@ -210,10 +210,14 @@ fn Ask.objects(self, model: [List<Record>], number: Int, records: [Record]) -> L
   })
 }
 
-fn output_for(request: Str) -> List<u8> {
+fn Ask.list_count(self) -> Int {
+  @inner.sum(((link, inner)) => Int(link.is_list) + inner.list_count())
+}
+
+fn output_for(request: Str) -> Text {
   var output = List<u8>()
-  answer(store.open("db"), request, piece => output.extend(piece))
-  output
+  answer(store.open("db"), request, shows_plans: true, piece => output.extend(piece))
+  output.utf8_lossy()
 }
 
 test "every answer is the one that a search for each parent gives" (seed: u64) {
@@ -224,7 +228,9 @@ test "every answer is the one that a search for each parent gives" (seed: u64) {
     for _ in 0..10 {
       ask = random_ask(edit rng, 2)
       expected = "[{ask.objects(model, 0, model[0]).join(",")}]"
-      expect json.normalize(output_for("t0{ask.spell()}")) == json.normalize(expected)
+      output = output_for("t0{ask.spell()}")
+      expect json.normalize(output.cut_text("\n\n").0) == json.normalize(expected)
+      expect output.count("\nquery ") == 1 + ask.list_count()
     }
   }
 }
