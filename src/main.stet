@@ -10,14 +10,15 @@ import ./storage/nodes
 import ./storage/store
 
 // Keeps tables in a folder, and fetches nested records from them in a few flat queries.
+// A SCHEMA, CHANGES or REQUEST of - is read from standard input.
 data Options { command: Command }
 
 type Command =
   | define(database: cli.File, schema: cli.FileOrDash)  // create a database from a schema
   | schema(database: cli.File)                          // print the schema
   | write(database: cli.File, changes: cli.FileOrDash)  // put and delete rows, all or nothing
-  // print nested records as JSON. A request of - is read from standard input
-  | query(database: cli.File, request: Text, Query)
+  | query(database: cli.File, request: Text, Query)     // print nested records as JSON
+  | compact(database: cli.File)                         // reclaim unused space now
 
 data Query {
   plans: Bool,  // also print the flat queries, and how each read its table
@@ -37,6 +38,7 @@ fn run(command: Command) {
     :define(folder, file) => catalog.define(folder.path(), read_text(file.path()))
     :schema(folder) => io.write_stdout(store.open(folder.path()).catalog())
     :write(folder, file) => changes.write(folder.path(), io.reader_or_stdin(file.path()).read_all())
+    :compact(folder) => store.compact(folder.path())
     :query(folder, request, options) => {
       text = if request == "-" { read_text(none) } else { request }
       io.with_stdout(write => queries.answer(store.open(folder.path()), text, options.plans, write))

@@ -1,18 +1,27 @@
 // These tests run the real main on a simulated machine.
 import json
 import shlex
-import server/scenarios { CommandResult, check_all_or_nothing, run_command }
+import server/scenarios { CommandResult, check_all_or_nothing, check_concurrent, run_command }
 import ./samples { blog_rows, blog_schema }
 
 const latest_request: [u8] = embed "../examples/latest.request"
 const latest_result: [u8] = embed "../examples/latest.json"
 const latest_plans: [u8] = embed "../examples/latest.plans"
 
+// Two writes that change the same row, and more than one tree each.
+const move = `{"put": "comments", "row": {"id": 100, "post_id": 13, "body": "Moved"}}`
+  + "\n"
+  + `{"delete": "posts", "key": 11}`
+
+const rename = `{"put": "comments", "row": {"id": 100, "post_id": 10, "body": "Renamed"}}`
+  + "\n"
+  + `{"put": "authors", "row": {"id": 1, "name": "Augusta"}}`
+
 fn with_files(scene: fn()) {
   scenarios.run(
     main,
     autostart: false,
-    files: [("schema", blog_schema), ("rows", blog_rows)],
+    files: [("schema", blog_schema), ("rows", blog_rows), ("move", move), ("rename", rename)],
     scene,
   )
 }
@@ -103,4 +112,28 @@ test "the flat plans follow the result" with scenarios {
     expect run_command("query db - --plans", input: latest_request).stdout.bytes
       == concat([latest_result, "\n", latest_plans])
   })
+}
+
+const read_all = `query db 'authors { name posts { id comments } }'`
+
+table Writer    | arguments: Str {
+  move_comment  | "write db move"
+  rename_author | "write db rename"
+  compact       | "compact db"
+}
+
+test "whatever fails, a write happens whole or not at all" with scenarios {
+  writer = each(Writer.move_comment, :compact)
+  with_blog(() => check_all_or_nothing(writer.arguments, reads: [read_all]))
+}
+
+test "two writers at once act as if one ran after the other" with scenarios {
+  (first, second) = (each(Writer.all), each(Writer.all))
+  with_blog(() => check_concurrent(first.arguments, second.arguments, reads: [read_all]))
+}
+
+test "a query beside a writer sees the state before it or after it" with scenarios {
+  writer = each(Writer.all).arguments
+  (first, second) = each((read_all, writer), (writer, read_all))
+  with_blog(() => check_concurrent(first, second, reads: [read_all]))
 }

@@ -2,7 +2,8 @@
 //
 // The file `nodes-N` has the trees' nodes, and the small file `head` has the links to their roots.
 // A transaction appends nodes, syncs them, and then replaces the head. Until then nothing leads to
-// its nodes, so a crash leaves nothing to repair, and readers need no lock.
+// its nodes, so a crash leaves nothing to repair, and readers need no lock. Once most of the file
+// is nodes that have been replaced, the trees are copied to `nodes-N+1`.
 import bytes { Bytes }
 import crc
 import io
@@ -12,6 +13,9 @@ import ./trees { Tree }
 
 // A transaction starts on a new page, so that a torn write can't reach what has been committed.
 const page_bytes = 4096
+
+// A file isn't compacted to save less than this.
+const min_waste_bytes = 1 << 20
 
 // The folder has no store in it.
 pub data Missing {}
@@ -43,10 +47,22 @@ pub type Store { head: Head, pub file: NodeFile }
 
 // Opens the latest commit, to read it.
 pub fn open(folder: Path) -> Store {
-  head = read_head(folder) else fail Missing {}
-  file = io.open(nodes_path(folder, head.file_number))
-  Store { file: NodeFile.new(file, head.end), head }
+  var missing_number: Size? = none
+  loop {
+    head = read_head(folder) else fail Missing {}
+    if head.file_number == missing_number { fail lost_nodes(head) }
+
+    // A compaction may have removed the file since the head was read, and then there's a new head.
+    file = io.open(nodes_path(folder, head.file_number)) catch io.Error { reason: :missing, .. } {
+      missing_number = head.file_number
+      continue
+    }
+
+    return Store { file: NodeFile.new(file, head.end), head }
+  }
 }
+
+fn lost_nodes(head: Head) -> Damaged { Damaged { problem: "nodes-{head.file_number} is missing" } }
 
 // The text that describes the trees, which is up to the caller.
 pub fn Store.catalog(self) -> Str { @head.catalog }
@@ -58,23 +74,50 @@ pub fn Store.tree(self, name: Str) -> Tree { @head.trees.get(name) else Tree {} 
 // Makes edits to a tree, in a transaction. No two may have the same key.
 pub fn Store.apply(edit self, name: Str, take edits: List<Edit>) {
   edits.sort_by(next => next.key[..])
+
+  // allow(slow-guard): One more pass is cheap, and a repeated key would corrupt the tree.
   @head.trees[name] = Builder.new().apply(edit @file, @tree(name), edits)
 }
 
 // Runs a transaction, while other writers wait. Nothing is changed if `change` fails. The one that
 // creates a store should only set the catalog, since nodes with no head are taken for damage.
 pub fn update<E>(folder: Path, may_create: Bool = false, change: fn(edit Store) fails E) {
-  if may_create { io.make_folders(folder) } else if not io.exists(folder) { fail Missing {} }
-  _lock = io.lock("{folder}/")
+  if may_create { io.make_folders(folder) }
+  _lock = lock(folder)
 
   var store = open_to_write(folder, may_create)
   change(edit store)
   store.commit(folder)
+
+  // The change is safe by now, so a failure here mustn't be reported as the change's.
+  store.tidy(folder) catch e {
+    Log.line("nest: saved, but couldn't reclaim unused space: {e}")
+  }
+}
+
+// Reclaims the space of every node that has been replaced.
+pub fn compact(folder: Path) {
+  _lock = lock(folder)
+  var store = open_to_write(folder, may_create: false)
+
+  // A crashed writer's head may not be durable yet, and the head before it may need another file.
+  store.commit(folder)
+  store.move_to_next_file(folder)
+}
+
+fn lock(folder: Path) -> io.Lock {
+  io.lock("{folder}/") catch io.Error { reason: :missing, .. } { fail Missing {} }
 }
 
 fn open_to_write(folder: Path, may_create: Bool) -> Store {
   head = read_head(folder) else return start_store(folder, may_create)
-  file = io.open_to_write(nodes_path(folder, head.file_number), create: false)
+  file = io.open_to_write(
+    nodes_path(folder, head.file_number),
+    create: false,
+  ) catch io.Error { reason: :missing, .. } {
+    fail lost_nodes(head)
+  }
+
   size = file.size()
   if size < head.end { fail Damaged { problem: "{file.name} is cut short" } }
   if size > head.end { file.resize(head.end) }
@@ -98,4 +141,48 @@ fn Store.commit(edit self, folder: Path) {
   @head.end = @file.size()
   encoded = bytes.encode(@head)
   io.save("{folder}/head", concat([crc.crc32c(0, encoded).le_bytes(), encoded]))
+}
+
+fn Store.tidy(edit self, folder: Path) {
+  live_bytes = @head.trees.values().sum(tree => tree.root?.tree_bytes else 0)
+  if @head.end - live_bytes > max(live_bytes, min_waste_bytes) {
+    @move_to_next_file(folder)
+  } else {
+    @remove_other_files(folder)
+  }
+}
+
+fn Store.move_to_next_file(edit self, folder: Path) {
+  @remove_other_files(folder)
+  path = nodes_path(folder, @head.file_number + 1)
+  var next = Store {
+    head: Head { ..copy @head, file_number: @head.file_number + 1 },
+    file: NodeFile.new(io.open_to_write(path), 0),
+  }
+
+  next.copy_trees_from(edit @file) catch e {
+    io.remove(path)  // The disk may be full, and half a copy would keep it so.
+    fail e
+  }
+
+  next.commit(folder)
+  next.remove_other_files(folder)
+}
+
+fn Store.copy_trees_from(edit self, edit old_file: NodeFile) {
+  for _, edit tree in @head.trees {
+    var builder = Builder.new(), cursor = tree.all()
+    while cursor.next(edit old_file) is some(entry) {
+      builder.add(edit @file, entry.key(), entry.value())
+    }
+
+    tree = builder.finish(edit @file)
+  }
+}
+
+// Removes what a compaction has left behind. This store's head has to be durable.
+fn Store.remove_other_files(self, folder: Path) {
+  for name in io.list_names(folder) {
+    if is_nodes_name(name) and name != "nodes-{@head.file_number}" { io.remove("{folder}/{name}") }
+  }
 }

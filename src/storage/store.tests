@@ -81,3 +81,37 @@ test "a store that has lost its head or its last nodes isn't written to" {
   if each(true, false) { io.remove("db/head") } else { Fs.files["db/nodes-1"].truncate(10) }
   expect update("db", may_create: each(true, false), _ => {}) fails Damaged { .. }
 }
+
+test "compacting keeps the trees, and a reader's snapshot" {
+  set_both("a")
+  var reader = open("db")
+  set_both("b")
+  size_before = Fs.files["db/nodes-1"].size
+  compact("db")
+  expect io.list_names("db") == ["head", "nodes-2"] and Fs.files["db/nodes-2"].size < size_before
+  expect both_in(edit reader) == ["a", "a"] and both() == ["b", "b"]
+}
+
+// Two of these make enough waste for the third commit to compact the file.
+fn large(letter: Str) -> Text { letter.repeat(300_000) }
+
+test "a file that's mostly waste is compacted by the next commit" {
+  for letter in ["a", "b", "c"] { set_both(large(letter)) }
+  expect io.list_names("db") == ["head", "nodes-2"]
+  expect both() == [large("c"), large("c")]
+}
+
+test "a commit stands if there's no room to compact" {
+  for letter in ["a", "b"] { set_both(large(letter)) }
+  Fs.free_bytes = 700_000
+  set_both(large("c"))
+  expect io.list_names("db") == ["head", "nodes-1"]
+  expect both() == [large("c"), large("c")]
+}
+
+test "a missing file of nodes is damage" {
+  set_both("a")
+  io.remove("db/nodes-1")
+  expect open("db") fails Damaged { .. }
+  expect set_both("b") fails Damaged { .. }
+}
