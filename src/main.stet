@@ -14,7 +14,7 @@ import ./storage/store
 data Options { command: Command }
 
 type Command =
-  | define(database: cli.File, schema: cli.FileOrDash)  // create a database from a schema
+  | define(database: cli.File, schema: cli.FileOrDash)  // create a database, or change its schema
   | schema(database: cli.File)                          // print the schema
   | write(database: cli.File, changes: cli.FileOrDash)  // put and delete rows, all or nothing
   | query(database: cli.File, request: Text, Query)     // print nested records as JSON

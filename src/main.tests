@@ -45,7 +45,7 @@ test "a database keeps its schema" with scenarios {
     expect run_command("define db -", input: blog_schema) == CommandResult {}
     expect run_command("schema db").stdout.bytes == blog_schema
     expect run_command("define db -", input: `table t { key a: int }`)
-      == failure(1, "the database has another schema")
+      == failure(1, "the table authors can't be dropped")
   })
 }
 
@@ -136,4 +136,29 @@ test "a query beside a writer sees the state before it or after it" with scenari
   writer = each(Writer.all).arguments
   (first, second) = each((read_all, writer), (writer, read_all))
   with_blog(() => check_concurrent(first, second, reads: [read_all]))
+}
+
+fn blog_schema_with(old_text: Str, new_text: Str) -> Text {
+  blog_schema.utf8_lossy().replace(old_text, new_text)
+}
+
+test "a new schema can add a table, but can't change a column" with scenarios {
+  with_blog(() => {
+    expect run_command("define db -", input: blog_schema_with("name: text", "name: int"))
+      == failure(1, "the columns and key of authors can't be changed")
+    expect run_command("define db -", input: concat([`table tags { key id: int }`, blog_schema]))
+      == CommandResult {}
+    expect answer_to("tags") == "[]"
+    expect run_command("query db -", input: latest_request).stdout.bytes == latest_result
+  })
+}
+
+test "whatever fails, an index is built whole or not at all" with scenarios {
+  with_blog(
+    () => check_all_or_nothing(
+      "define db -",
+      input: blog_schema_with("index (post_id)", "index (body)"),
+      reads: [`query db --plans 'comments(where body = "First")'`],
+    )
+  )
 }

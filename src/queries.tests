@@ -223,7 +223,7 @@ fn output_for(request: Str) -> Text {
 test "every answer is the one that a search for each parent gives" (seed: u64) {
   var rng = random.new(seed), model = List.filled(2, List<Record>())
   for _ in 0..3 {
-    if not io.exists("db") { catalog.define("db", random_schema(edit rng)) }
+    catalog.define("db", random_schema(edit rng))
     changes.write("db", random_changes(edit rng, edit model))
     for _ in 0..10 {
       ask = random_ask(edit rng, 2)
@@ -238,8 +238,11 @@ test "every answer is the one that a search for each parent gives" (seed: u64) {
 // The planner scans tables as small as these, so this tries the routes that it would pass over.
 test "every route gives each parent the rows that the model does" (seed: u64) {
   var rng = random.new(seed), model = List.filled(2, List<Record>())
-  catalog.define("db", random_schema(edit rng))
-  for _ in 0..2 { changes.write("db", random_changes(edit rng, edit model)) }
+  for _ in 0..3 {
+    catalog.define("db", random_schema(edit rng))  // Indexes come and go between the writes.
+    changes.write("db", random_changes(edit rng, edit model))
+  }
+
   var database = store.open("db")
   declared = catalog.schema_of(database)
 

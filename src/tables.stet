@@ -58,3 +58,13 @@ pub fn write(edit database: Store, target: Table, take rows: Map<Value, Row?>) {
   database.apply(target.name, row_edits)
   for number, edits in take index_edits { database.apply(target.indexes[number].name, edits) }
 }
+
+// Fills an empty index from the rows that its table has.
+pub fn build_index(edit database: Store, source: Table, index: Index) {
+  var edits = List<Edit>(), cursor = database.tree(source.name).all()
+  while cursor.next(edit database.file) is some(entry) {
+    edits.push(Edit { key: index_key(index, decode_row(entry.value())), value: copy entry.key() })
+  }
+
+  database.apply(index.name, edits)
+}

@@ -71,6 +71,8 @@ pub fn Store.set_catalog(edit self, catalog: Str) { @head.catalog = catalog }
 // A tree that has never been written is empty.
 pub fn Store.tree(self, name: Str) -> Tree { @head.trees.get(name) else Tree {} }
 
+pub fn Store.remove_tree(edit self, name: Str) { _ = @head.trees.swap_remove(name) }
+
 // Makes edits to a tree, in a transaction. No two may have the same key.
 pub fn Store.apply(edit self, name: Str, take edits: List<Edit>) {
   edits.sort_by(next => next.key[..])
