@@ -3,12 +3,15 @@
 // The trees count their own entries, so there are no statistics to gather or to go stale.
 import ./requests { Selection }
 import ./routes { Route }
+import ./schema { Table }
+import ./storage/nodes
 import ./storage/store { Store }
 import ./values { Value }
 
-// The unit of cost is one row of a table scan.
+// The unit of cost is one row of a table scan. A lookup fetches the row that an index points to.
 const seek_cost = 4
-const indexed_row_cost = 6
+const cached_lookup_cost = 6
+const uncached_lookup_cost = 30
 
 // How many of a route's ranges are measured. The rest are assumed to be like them.
 const sample_size = 64
@@ -16,19 +19,17 @@ const sample_size = 64
 // A filter that no route measures is assumed to pass one row in this many.
 const guessed_rarity = 4
 
-pub data Estimate { route: Route, seeks: Int, rows: Int }
-
-pub fn Estimate.cost(self) -> Int {
-  @seeks * seek_cost + @rows * if @route.is_table { 1 } else { indexed_row_cost }
-}
+pub data Estimate { route: Route, cost: Int }
 
 // Returns an estimate for each route, with the cheapest first.
 pub fn rank(
   edit database: Store,
+  source: Table,
   choices: [Route],
   selection: Selection,
   keys: [Value],
 ) -> List<Estimate> {
+  table_bytes = database.tree(source.name).bytes()
   samples = choices.map(route => sample(edit database, route, keys))
 
   // Every matching row is on every route, so the shortest route shows how rare they are on the
@@ -53,11 +54,17 @@ pub fn rank(
     }
 
     seeks = if route.is_seek() { measured.range_count } else { 0 }
-    estimates.push(Estimate { route, seeks, rows: measured.rows(rows_per_range) })
+    cost = seeks * seek_cost + measured.rows(rows_per_range) * row_cost(route, table_bytes)
+    estimates.push(Estimate { route, cost })
   }
 
-  estimates.sort_by(estimate => estimate.cost())
+  estimates.sort_by(estimate => estimate.cost)
   estimates
+}
+
+fn row_cost(route: Route, table_bytes: Size) -> Int {
+  if route.is_table { return 1 }
+  if table_bytes <= nodes.cache_bytes { cached_lookup_cost } else { uncached_lookup_cost }
 }
 
 // The sizes of some of a route's ranges, evenly spread among them.

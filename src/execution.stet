@@ -57,8 +57,8 @@ fn run_query(edit database: Store, declared: Schema, query: FlatQuery, keys: [Va
   selection = query.source.selection
   source = declared.tables[selection.table]
   parent_column = query.parent?.relation.child_column
-  estimates =
-    costs.rank(edit database, routes.all(source, selection, parent_column), selection, keys)
+  choices = routes.all(source, selection, parent_column)
+  estimates = costs.rank(edit database, source, choices, selection, keys)
   var batch = Batch.new(selection, parent_column, keys)
   rows_read = read_rows(edit database, source, estimates[0].route, keys, edit batch)
 

@@ -90,5 +90,5 @@ fn route_of(estimate: Estimate, source: Table) -> Text {
   }
 
   if route.early_stop is some(stop) { text.add(", {stop.direction.name} until the limit") }
-  "{text} (cost {estimate.cost()})"
+  "{text} (cost {estimate.cost})"
 }

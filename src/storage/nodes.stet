@@ -5,7 +5,7 @@ import crc
 import io
 import lru
 
-const cache_bytes = 64 << 20
+pub const cache_bytes = 64 << 20
 const write_buffer_bytes = 1 << 20
 
 // A file doesn't hold what was written to it.

@@ -146,7 +146,7 @@ fn Store.commit(edit self, folder: Path) {
 }
 
 fn Store.tidy(edit self, folder: Path) {
-  live_bytes = @head.trees.values().sum(tree => tree.root?.tree_bytes else 0)
+  live_bytes = @head.trees.values().sum(tree => tree.bytes())
   if @head.end - live_bytes > max(live_bytes, min_waste_bytes) {
     @move_to_next_file(folder)
   } else {

@@ -6,6 +6,8 @@ pub data Tree { root: Link? = none }
 
 pub fn Tree.size(self) -> Size { @root?.entry_count else 0 }
 
+pub fn Tree.bytes(self) -> Size { @root?.tree_bytes else 0 }
+
 pub type Entry { leaf: Frozen<Node>, index: Int }
 
 pub fn Entry.key(self) -> [u8] { @leaf.keys.at(@index) }
