@@ -56,13 +56,15 @@ fn read_request(edit input: Scanner, declared: Schema, number: Size) -> Request 
     return Request { selection, fields }
   }
 
+  var names = Set<Text>()
   while not input.eat_token("}") {
     offset = next_offset(edit input)
     field = read_field(edit input, declared, source)
-    if fields.any(earlier => earlier.name == field.name) {
+    if names.has(field.name) {
       fail input.error_at(offset, "{field.name} is asked for twice, so give one another name")
     }
 
+    names.add(field.name)
     fields.push(field)
     _ = input.eat_token(",")
   }
