@@ -61,6 +61,7 @@ pub fn Batch.offer(edit self, take row: Row) -> Bool {
 
 // Returns each parent's rows, in order.
 pub fn Batch.finish(take self) -> Map<Value, List<Candidate>> {
+  claim every _, rows in result { rows.size <= (old @selection.limit else rows.size) }
   claim every key, list in old @lists {
     result.has(key) and are_first(result[key], list.offered, list.limit)
   }

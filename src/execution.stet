@@ -4,12 +4,16 @@ import ./costs { Estimate }
 import ./plans { FlatQuery, Join, Parent, Plan }
 import ./routes { Route }
 import ./schema { Schema, Table }
+import ./shortlists { Candidate }
 import ./storage/store { Store }
 import ./tables
 import ./values { Row, Value }
 
 // A row of a query's own table, and then one for each of its joins, or none if that found nothing.
 pub type FlatRow = List<Frozen<Row>?>
+
+// What a join has found for each key that it has sought.
+type Found = Map<Value, Frozen<Row>?>
 
 // What a flat query returned, and how.
 pub data Answer {
@@ -54,6 +58,14 @@ fn parent_keys(parents: Answer, parent: Parent) -> List<Value> {
 }
 
 fn run_query(edit database: Store, declared: Schema, query: FlatQuery, keys: [Value]) -> Answer {
+  // Every parent gets a list, even with no children, and none gets more than the limit.
+  claim if succeeds {
+    every key in keys {
+      result.lists.get(key) is some(rows)
+        and rows.size <= (query.source.selection.limit else rows.size)
+    }
+  }
+
   selection = query.source.selection
   source = declared.tables[selection.table]
   parent_column = query.parent?.relation.child_column
@@ -63,19 +75,11 @@ fn run_query(edit database: Store, declared: Schema, query: FlatQuery, keys: [Va
   rows_read = read_rows(edit database, source, estimates[0].route, keys, edit batch)
 
   // A join never drops a row, so it can wait until the limits have been applied.
-  var lists = Map<Value, List<FlatRow>>(), found = query.joins.map(_ => Map<Value, Frozen<Row>?>())
+  var lists = Map<Value, List<FlatRow>>(), found = query.joins.map(_ => Found())
   for key, candidates in take batch.finish() {
-    var rows = List<FlatRow>()
-    for candidate in take candidates {
-      var row: FlatRow = [Frozen.of(take candidate.row)]
-      for number, join in query.joins {
-        row.push(join_one(edit database, declared, join, row, edit found[number]))
-      }
+    invariant every _, rows in lists { rows.size <= (selection.limit else rows.size) }
 
-      rows.push(row)
-    }
-
-    lists[key] = rows
+    lists[key] = join_all(edit database, declared, query.joins, candidates, edit found)
   }
 
   Answer { lists, estimates, rows_read }
@@ -89,6 +93,9 @@ pub fn read_rows(
   keys: [Value],
   edit batch: Batch,
 ) -> Int {
+  claim identical(batch.selection, old batch.selection)
+  claim every key: Value { batch.lists.has(key) == (old batch.lists).has(key) }
+
   tree = database.tree(route.index.name)
   direction = route.early_stop?.direction else :ascending
   var rows_read = 0
@@ -110,13 +117,44 @@ pub fn read_rows(
   rows_read
 }
 
+// Adds its single children to each row.
+fn join_all(
+  edit database: Store,
+  declared: Schema,
+  joins: [Join],
+  take candidates: List<Candidate>,
+  edit found: [Found],
+) -> List<FlatRow> {
+  // No row is dropped, repeated or moved.
+  claim if succeeds {
+    result.size == (old candidates).size
+      and every i, row in result { starts_with(row, (old candidates)[i].row) }
+  }
+
+  var rows = List<FlatRow>()
+  for candidate in take candidates {
+    var row: FlatRow = [Frozen.of(take candidate.row)]
+    for number, join in joins {
+      row.push(join_one(edit database, declared, join, row, edit found[number]))
+    }
+
+    rows.push(row)
+  }
+
+  rows
+}
+
+spec fn starts_with(row: FlatRow, own: Row) -> Bool {
+  row.size > 0 and row[0] is some(first) and first.value == own
+}
+
 // Seeks a row's single child by its key, unless it's among those that were `found` before.
 fn join_one(
   edit database: Store,
   declared: Schema,
   join: Join,
   row: FlatRow,
-  edit found: Map<Value, Frozen<Row>?>,
+  edit found: Found,
 ) -> Frozen<Row>? {
   key = try key_in(row, join.parent)
   selection = join.source.selection

@@ -9,6 +9,9 @@ import ./queries
 import ./storage/nodes
 import ./storage/store
 
+// Nothing replaces a database's head but a commit.
+claim never uses io.save except [store.Store.commit]
+
 // Keeps tables in a folder, and fetches nested records from them in a few flat queries.
 // A SCHEMA, CHANGES or REQUEST of - is read from standard input.
 data Options { command: Command }

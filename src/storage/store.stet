@@ -84,6 +84,8 @@ pub fn Store.apply(edit self, name: Str, take edits: List<Edit>) {
 // Runs a transaction, while other writers wait. Nothing is changed if `change` fails. The one that
 // creates a store should only set the catalog, since nodes with no head are taken for damage.
 pub fn update<E>(folder: Path, may_create: Bool = false, change: fn(edit Store) fails E) {
+  claim if succeeds { Store.commit returned _ }
+
   if may_create { io.make_folders(folder) }
   _lock = lock(folder)
 
@@ -139,6 +141,11 @@ fn start_store(folder: Path, may_create: Bool) -> Store {
 }
 
 fn Store.commit(edit self, folder: Path) {
+  // The head is replaced only after the nodes have been synced, and none is written after that.
+  claim before io.save(_, _) { io.File.sync returned _ }
+  claim before io.File.write_at(_, _, _) { io.File.sync never called }
+  claim if succeeds { io.save returned _ }
+
   @file.sync()
   @head.end = @file.size()
   encoded = bytes.encode(@head)
