@@ -64,12 +64,6 @@ fn Shortlist.trim(edit self) {
 proof fn prefix_is_ahead(sorted: [Candidate], size: Int, other: Candidate) {
   require is_in_order(sorted), 0 <= size <= sorted.size
   claim if count_ahead(sorted, other) >= size { count_ahead(sorted[..size], other) == size }
-
-  prove sorted == sorted[..size] + sorted[size..]
-
-  if size > 0 and sorted[size - 1].sort_key > other.sort_key {
-    prove count_ahead(sorted[size..], other) == 0
-  }
 }
 
 // Returns the candidates with the lowest sort keys, in order.
