@@ -49,6 +49,8 @@ fn error_in(text: Str) -> Text {
 }
 
 test error_in {
+  `admin = 1`                => "9: expected a value of type bool for admin"
+  `name = a`                 => "8: expected a value of type text for name"
   `age = 1`                  => "1: people has no column age"
   `id`                       => "3: expected a comparison, such as = or <"
   `id = "1"`                 => "6: expected a value of type int for id"

@@ -1,7 +1,9 @@
 // These tests run the real main on a simulated machine.
 import json
 import shlex
-import server/scenarios { CommandResult, check_all_or_nothing, check_concurrent, run_command }
+import server/scenarios {
+  CommandResult, check_all_or_nothing, check_concurrent, run_command, write_file,
+}
 import ./samples { blog_rows, blog_schema }
 
 const latest_request: [u8] = embed "../examples/latest.request"
@@ -161,4 +163,15 @@ test "whatever fails, an index is built whole or not at all" with scenarios {
       reads: [`query db --plans 'comments(where body = "First")'`],
     )
   )
+}
+
+test "each kind of failure has its exit code" with scenarios {
+  with_blog(() => {
+    expect run_command("query db").exit_code == 2
+    expect run_command("query db -", input: [255]).exit_code == 2
+    expect run_command("write . rows") == failure(2, "there's no database in that folder")
+    write_file("db/head", "scribble")
+    expect run_command("query db authors")
+      == failure(3, "the database is damaged: the head fails its checksum")
+  })
 }
