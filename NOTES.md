@@ -22,3 +22,19 @@ SPEC.md is a brief, so these were decided here.
 5. An index changes how fast my answer comes, and never what it is.
 6. A write happens whole or not at all, and once it has succeeded, no crash loses it.
 7. A damaged file gives me an error, and never a wrong answer.
+
+## Other rules
+- Null equals null, and is neither less nor greater than anything. There's no third truth value, so
+  `x != 1` and `not x < 1` both accept a null.
+- Nulls come first in ascending order, and texts are ordered by code point.
+- A null relates to nothing: its list is empty, and its single child is null.
+- Relations aren't foreign keys. A row may name a parent that doesn't exist, and deletes don't cascade.
+- A single child takes an order and a limit too, but only `limit 0` has an effect, and makes it null.
+- If a write changes a key twice, the later change wins. Deleting a key that isn't there succeeds.
+- A put may leave out an optional column, which is then null. An unknown column is refused.
+- A new schema can't drop a table, or change its columns or key.
+- A column can't be named `not`.
+- Requests and filters can each nest 500 deep, and a limit can be from 0 to 2^56.
+- A write that fails on a disk error may still have happened, whole. Running it again is safe.
+- A write that's saved, but can't then reclaim unused space, warns and exits with 0.
+- Damage is reported when it's read, so a query that doesn't reach it still succeeds.
