@@ -71,8 +71,9 @@ stand alone. Values are written as in JSON.
 ## What's proved
 - A request that succeeds runs exactly one flat query for each list in it, whatever the data.
 - A flat query returns a list for every parent key that it's given, and none is over the limit.
-- Of the rows that a query reads and its filter accepts, each parent is dealt just its own, and keeps
-  those with the lowest sort keys, in order, up to the whole limit.
+- Of the rows that a batch is handed and its filter accepts, each parent gets just its own, and keeps
+  those with the lowest sort keys, in order, up to the whole limit. That a flat query hands its batch
+  the right rows, and returns what the batch kept, is only tested.
 - Joining single children never drops, repeats or reorders a row.
 - A commit replaces the head only after syncing the file of nodes, and a write succeeds only after that.
 
