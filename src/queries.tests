@@ -6,11 +6,11 @@ import system { FakeDisk }
 import ./batches { Batch }
 import ./changes
 import ./routes
-import ./values { Value }
+import ./values { Kind, Value }
 
 with Fs, Disk, FileInfo, FileControl = FakeDisk.new()
 
-// There are two tables, t0 and t1, with these columns. The model holds every value as a number.
+// There are two tables, t0 and t1, with these columns, though each declares them in its own order.
 table Column {
   id
   parent
@@ -19,28 +19,91 @@ table Column {
   flag
 }
 
+// The model holds each value as its rank among those that its column can have.
 type Cell = Int?
 type Record = List<Cell>
 
-const words: List<Text> = ["", "a", "a b", "ab", "é"]  // in ascending order
+const words: List<Text> = ["", "a", "a b", "ab", "é"]
+const numbers: List<Int> = [Int.min_value(), -1, 0, 1, Int.max_value()]
 
-fn Column.random_cell(self, edit rng: Rng) -> Cell {
-  match self {
-    :id => rng.below(40)
+// A large table takes several levels of nodes, and has more parents than the planner measures.
+table Scale | key_count: Size | depth: Int {
+  small     | 40              | 2
+  large     | 700             | 1
+}
+
+// What stays the same when a database gets a new schema.
+type World {
+  scale: Scale,
+  key_kind: Kind,
+  keys: List<Value>,            // what `id` and `parent` can be, in ascending order
+  layouts: List<List<Column>>,  // each table's columns, as it declares them
+}
+
+fn random_world(edit rng: Rng, scale: Scale, key_kind: Kind) -> World {
+  World {
+    scale,
+    key_kind,
+    keys: ascending_keys(key_kind, scale.key_count),
+    layouts: List.filled_by(2, _ => random_columns(edit rng, Column.all.size)),
+  }
+}
+
+fn ascending_keys(kind: Kind, count: Size) -> List<Value> {
+  match kind {
+    :bool => [:bool(false), :bool(true)]
+    :int => List.filled_by(count, rank => {
+      if rank == 0 { return Value.int(Int.min_value()) }
+      Value.int(if rank == count - 1 { Int.max_value() } else { 100 * (rank - count / 2) })
+    })
+    :text => List.filled_by(count, rank => text_key(rank)).sorted().map(text => Value.text(text))
+  }
+}
+
+// The first is empty, many are the start of others, and they have the least and greatest
+// characters.
+fn text_key(number: Int) -> Text {
+  if number == 0 { return "" }
+  text_key((number - 1) / 4) + ["\0", "a long key ", "é", "\u{10FFFF}"][(number - 1) % 4]
+}
+
+fn World.random_cell(self, edit rng: Rng, column: Column) -> Cell {
+  match column {
+    :id => rng.below(@keys.size)
     :flag => rng.below(2)
     _ if rng.below(6) == 0 => none
-    :parent => rng.below(12)
-    :number => rng.below(5) - 2
+    :parent => min(3 * rng.below(@keys.size / 3 + 2), @keys.size - 1)  // Most keys are childless.
+    :number => rng.below(numbers.size)
     :word => rng.below(words.size)
   }
 }
 
-fn Column.spell(self, cell: Cell) -> Text {
-  value = cell else return "null"
-  match self {
-    :word => "\"{words[value]}\""
-    :flag => "{value == 1}"
-    else => "{value}"
+fn World.value(self, column: Column, cell: Cell) -> Value {
+  rank = cell else return :null
+  match column {
+    :id | :parent => @keys[rank]
+    :number => :int(numbers[rank])
+    :word => :text(words[rank])
+    :flag => :bool(rank == 1)
+  }
+}
+
+fn World.spell(self, column: Column, cell: Cell) -> Text {
+  match @value(column, cell) {
+    :null => "null"
+    :bool(flag) => "{flag}"
+    :int(number) => "{number}"
+    :text(text) => json.quote(text)
+  }
+}
+
+fn World.declaration(self, column: Column) -> Text {
+  match column {
+    :id => "key id: {@key_kind.name}"
+    :parent => "parent: {@key_kind.name}?"
+    :number => "number: int?"
+    :word => "word: text?"
+    :flag => "flag: bool"
   }
 }
 
@@ -64,12 +127,10 @@ fn random_columns(edit rng: Rng, count: Int) -> List<Column> {
   copy columns[..count]
 }
 
-fn random_schema(edit rng: Rng) -> Text {
+fn World.random_schema(self, edit rng: Rng) -> Text {
   var text = ""
-  for number in 0..2 {
-    text.add(
-      "table t{number} \{ key id: int, parent: int?, number: int?, word: text?, flag: bool\n"
-    )
+  for number, layout in @layouts {
+    text.add("table t{number} \{ {layout.map(column => @declaration(column)).join(", ")}\n")
     for link in Link.all {
       text.add(if link.is_list { "many" } else { "one" })
       text.add(" {link.name}: t{link.target(number)}.{link.theirs.name} = {link.own.name}\n")
@@ -87,35 +148,35 @@ fn random_schema(edit rng: Rng) -> Text {
 }
 
 // Makes random changes to the model, and returns them as the input for a write.
-fn random_changes(edit rng: Rng, edit model: [List<Record>]) -> Text {
+fn World.random_changes(self, edit rng: Rng, edit model: [List<Record>]) -> Text {
   var lines = ""
-  for _ in 0..rng.below(80) {
+  for _ in 0..rng.below(2 * @scale.key_count) {
     number = rng.below(2)
-    record = Column.all.map(column => column.random_cell(edit rng))
+    record = Column.all.map(column => @random_cell(edit rng, column))
     model[number].retain(other => other[0] != record[0])
     if rng.below(5) == 0 {
-      lines.add("\{\"delete\": \"t{number}\", \"key\": {Column.id.spell(record[0])}}\n")
+      lines.add("\{\"delete\": \"t{number}\", \"key\": {@spell(:id, record[0])}}\n")
     } else {
       model[number].push(record)
-      lines.add("\{\"put\": \"t{number}\", \"row\": \{{members_of(record).join(",")}}}\n")
+      lines.add("\{\"put\": \"t{number}\", \"row\": \{{@members_of(record).join(",")}}}\n")
     }
   }
 
   lines
 }
 
-fn members_of(record: Record) -> List<Text> {
-  Column.all.map(column => "\"{column.name}\":{column.spell(record[Int(column)])}")
+fn World.members_of(self, record: Record) -> List<Text> {
+  Column.all.map(column => "\"{column.name}\":{@spell(column, record[Int(column)])}")
 }
 
 type Test = compare(Column, Text, Cell) | among(Column, List<Cell>) | neither(List<Test>)
 
-fn random_test(edit rng: Rng) -> Test {
+fn World.random_test(self, edit rng: Rng) -> Test {
   column = pick(edit rng, Column.all)
-  cell = column.random_cell(edit rng)
+  cell = @random_cell(edit rng, column)
   match rng.below(8) {
-    0 => :neither([random_test(edit rng), random_test(edit rng)])
-    1 | 2 => :among(column, List.filled_by(rng.below(4), _ => column.random_cell(edit rng)))
+    0 => :neither([@random_test(edit rng), @random_test(edit rng)])
+    1 | 2 => :among(column, List.filled_by(rng.below(4), _ => @random_cell(edit rng, column)))
     3 | 4 => :compare(column, "=", cell)
     else => :compare(
       column,
@@ -125,11 +186,12 @@ fn random_test(edit rng: Rng) -> Test {
   }
 }
 
-fn Test.spell(self) -> Text {
+fn Test.spell(self, world: World) -> Text {
   match self {
-    :compare(column, symbol, cell) => "{column.name} {symbol} {column.spell(cell)}"
-    :among(column, cells) => "{column.name} in ({cells.map(cell => column.spell(cell)).join(", ")})"
-    :neither(tests) => "not ({tests.map(inner => inner.spell()).join(" or ")})"
+    :compare(column, symbol, cell) => "{column.name} {symbol} {world.spell(column, cell)}"
+    :among(column, cells) =>
+      "{column.name} in ({cells.map(cell => world.spell(column, cell)).join(", ")})"
+    :neither(tests) => "not ({tests.map(inner => inner.spell(world)).join(" or ")})"
   }
 }
 
@@ -148,29 +210,29 @@ fn Test.passes(self, record: Record) -> Bool {
 
 type Ask { tests: List<Test>, order: List<(Column, Bool)>, limit: Int?, inner: List<(Link, Ask)> }
 
-fn random_ask(edit rng: Rng, depth: Int) -> Ask {
+fn World.random_ask(self, edit rng: Rng, depth: Int) -> Ask {
   Ask {
-    tests: List.filled_by(pick(edit rng, [0, 0, 1, 1, 2, 3]), _ => random_test(edit rng)),
+    tests: List.filled_by(pick(edit rng, [0, 0, 1, 1, 2, 3]), _ => @random_test(edit rng)),
     order: random_columns(edit rng, rng.below(3)).map(column => (column, rng.below(2) == 0)),
     limit: if rng.below(3) == 0 { none } else { pick(edit rng, [0, 1, 1, 2, 2, 3, 6]) },
     inner: List.filled_by(
       rng.below(depth + 1),
-      _ => (pick(edit rng, Link.all), random_ask(edit rng, depth - 1)),
+      _ => (pick(edit rng, Link.all), @random_ask(edit rng, depth - 1)),
     ),
   }
 }
 
-fn Ask.spell(self) -> Text {
+fn Ask.spell(self, world: World) -> Text {
   var text = "("
   if not @tests.is_empty() {
-    text.add("where {@tests.map(each => each.spell()).join(" and ")}")
+    text.add("where {@tests.map(each => each.spell(world)).join(" and ")}")
   }
 
   terms = @order.map(((column, is_down)) => "{column.name} {if is_down { "desc" } else { "asc" }}")
   if not terms.is_empty() { text.add(" order by {terms.join(", ")}") }
   if @limit is some(limit) { text.add(" limit {limit}") }
   text.add(`) { id parent number word flag`)
-  for i, (link, inner) in @inner { text.add(" field{i}: {link.name}{inner.spell()}") }
+  for i, (link, inner) in @inner { text.add(" field{i}: {link.name}{inner.spell(world)}") }
   text + " }"
 }
 
@@ -191,15 +253,21 @@ fn Ask.chosen(self, records: [Record]) -> List<Record> {
 }
 
 // Returns the objects that this level makes of some records of a table.
-fn Ask.objects(self, model: [List<Record>], number: Int, records: [Record]) -> List<Text> {
+fn Ask.objects(
+  self,
+  world: World,
+  model: [List<Record>],
+  number: Int,
+  records: [Record],
+) -> List<Text> {
   @chosen(records).map(record => {
-    var members = members_of(record)
+    var members = world.members_of(record)
     for i, (link, inner) in @inner {
       key = record[Int(link.own)]
       related = model[link.target(number)].filter(
         other => key is not none and other[Int(link.theirs)] == key
       )
-      found = inner.objects(model, link.target(number), related)
+      found = inner.objects(world, model, link.target(number), related)
       members.push(
         "\"field{i}\":"
           + if link.is_list { "[{found.join(",")}]" } else { found.first() else "null" }
@@ -220,57 +288,83 @@ fn output_for(request: Str) -> Text {
   output.utf8_lossy()
 }
 
-test "every answer is the one that a search for each parent gives" (seed: u64) {
+fn check_answers(seed: u64, scale: Scale, key_kind: Kind) {
   var rng = random.new(seed), model = List.filled(2, List<Record>())
+  world = random_world(edit rng, scale, key_kind)
   for _ in 0..3 {
-    catalog.define("db", random_schema(edit rng))
-    changes.write("db", random_changes(edit rng, edit model))
+    catalog.define("db", world.random_schema(edit rng))
+    changes.write("db", world.random_changes(edit rng, edit model))
     for _ in 0..10 {
-      ask = random_ask(edit rng, 2)
-      expected = "[{ask.objects(model, 0, model[0]).join(",")}]"
-      output = output_for("t0{ask.spell()}")
+      ask = world.random_ask(edit rng, scale.depth)
+      expected = "[{ask.objects(world, model, 0, model[0]).join(",")}]"
+      output = output_for("t0{ask.spell(world)}")
       expect json.normalize(output.cut_text("\n\n").0) == json.normalize(expected)
       expect output.count("\nquery ") == 1 + ask.list_count()
     }
   }
 }
 
-// The planner scans tables as small as these, so this tries the routes that it would pass over.
-test "every route gives each parent the rows that the model does" (seed: u64) {
+test "every answer is the one that a search for each parent gives" (seed: u64) {
+  check_answers(seed, :small, each(Kind.all))
+}
+
+test "so is every answer from large tables" {
+  check_answers(each(1, 2, 3), :large, each(Kind.int, :text))
+}
+
+// The planner takes just one route, so this also tries those that it would pass over.
+fn check_routes(seed: u64, scale: Scale, key_kind: Kind) {
   var rng = random.new(seed), model = List.filled(2, List<Record>())
+  world = random_world(edit rng, scale, key_kind)
   for _ in 0..3 {
-    catalog.define("db", random_schema(edit rng))  // Indexes come and go between the writes.
-    changes.write("db", random_changes(edit rng, edit model))
+    catalog.define("db", world.random_schema(edit rng))  // Indexes come and go between the writes.
+    changes.write("db", world.random_changes(edit rng, edit model))
   }
 
   var database = store.open("db")
   declared = catalog.schema_of(database)
+  layout = world.layouts[0]
 
   for _ in 0..60 {
-    ask = random_ask(edit rng, 0)
-    selection = requests.parse("t0{ask.spell()}", declared).selection
-    column: Size? = if rng.below(3) == 0 {
-      none
+    ask = world.random_ask(edit rng, 0)
+    selection = requests.parse("t0{ask.spell(world)}", declared).selection
+    column: Column? = if rng.below(3) == 0 { none } else { pick(edit rng, Column.all) }
+    parent_column = column.map(by => Size(layout.find(by) else panic("a table has every column")))
+    parents: List<Cell> = if column is some(by) {
+      world.random_parents(edit rng, by)
     } else {
-      Size(Int(pick(edit rng, [Column.id, :parent, :number])))
+      [none]
     }
 
-    parents: List<Cell> = if column is none { [none] } else { [-1, 0, 2, 7] }
-    keys = parents.map(parent => if parent is some(number) {
-      Value.int(number)
-    } else {
-      batches.top_key
+    keys = parents.map(parent => column.map(by => world.value(by, parent)) else batches.top_key)
+    expected = parents.map(parent => {
+      related = model[0].filter(record => column.map(by => record[Int(by)] == parent) else true)
+      ask.chosen(related).map(record => layout.map(each => world.value(each, record[Int(each)])))
     })
 
-    for route in routes.all(declared.tables[0], selection, column) {
-      var batch = Batch.new(selection, column, keys)
+    for route in routes.all(declared.tables[0], selection, parent_column) {
+      var batch = Batch.new(selection, parent_column, keys)
       _ = execution.read_rows(edit database, declared.tables[0], route, keys, edit batch)
       lists = batch.finish()
-      for i, parent in parents {
-        related = model[0].filter(record => column.map(at => record[at] == parent) else true)
-        expect lists[keys[i]].map(kept => kept.row[0].json())
-          == ask.chosen(related).map(record => Column.id.spell(record[0]))
-      }
+      expect keys.map(key => lists[key].map(kept => kept.row)) == expected
     }
   }
+}
+
+// Returns a few values of a column, with no null and none twice.
+fn World.random_parents(self, edit rng: Rng, column: Column) -> List<Cell> {
+  var parents = List<Cell>()
+  for _ in 0..6 {
+    if @random_cell(edit rng, column) is some(rank) { parents.push_unique(rank) }
+  }
+
+  parents
+}
+
+test "every route gives each parent the rows that the model does" (seed: u64) {
+  check_routes(seed, :small, each(Kind.all))
+}
+
+test "so does every route through a large table" {
+  check_routes(each(1, 2, 3), :large, each(Kind.int, :text))
 }
