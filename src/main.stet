@@ -12,6 +12,10 @@ import ./storage/store
 // Nothing replaces a database's head but a commit.
 claim never uses io.save except [store.Store.commit]
 
+// Nothing writes to a file of nodes but a flush, and no file is removed before there's a commit.
+claim never uses io.File.write_at except [nodes.NodeFile.flush]
+claim before io.remove(_, _) { store.Store.commit returned _ }
+
 // Keeps tables in a folder, and fetches nested records from them in a few flat queries.
 // A SCHEMA, CHANGES or REQUEST of - is read from standard input.
 data Options { command: Command }

@@ -61,13 +61,23 @@ pub fn Node.is_leaf(self) -> Bool { @children.is_empty() }
 
 pub type NodeFile {
   file: io.File,
-  pub readonly end: Size,    // where the next node will go
-  unwritten: List<u8> = [],  // the bytes just before `end`
+  pub readonly start: ProofOnly<Size>,  // where the first new node goes
+  pub readonly end: Size,               // where the next node will go
+  unwritten: List<u8> = [],             // the bytes just before `end`
   cache: lru.Lru<Int, Frozen<Node>>,
 }
+  claim @start + @unwritten.size <= @end
+  claim every method { @start == old @start }
 
 pub fn NodeFile.new(take file: io.File, end: Size) -> NodeFile {
-  NodeFile { file, end, cache: lru.Lru.new(max_entries: cache_bytes, max_weight: cache_bytes) }
+  claim result.start == end
+
+  NodeFile {
+    file,
+    start: proof_only(end),
+    end,
+    cache: lru.Lru.new(max_entries: cache_bytes, max_weight: cache_bytes),
+  }
 }
 
 // A node that was just appended can be read only after `flush`.
@@ -103,6 +113,9 @@ pub fn NodeFile.append(edit self, node: Node) -> Link {
 }
 
 pub fn NodeFile.flush(edit self) {
+  // The nodes that were there when the file was opened are never written over.
+  claim before io.File.write_at(_, at, _) { at >= old @start }
+
   if @unwritten.is_empty() { return }
   @file.write_at(@end - @unwritten.size, @unwritten)
   @unwritten.clear()

@@ -85,6 +85,7 @@ pub fn Store.apply(edit self, name: Str, take edits: List<Edit>) {
 // creates a store should only set the catalog, since nodes with no head are taken for damage.
 pub fn update<E>(folder: Path, may_create: Bool = false, change: fn(edit Store) fails E) {
   claim if succeeds { Store.commit returned _ }
+  claim before Store.remove_other_files(store, _) { is_committed(store) }
 
   if may_create { io.make_folders(folder) }
   _lock = lock(folder)
@@ -101,6 +102,8 @@ pub fn update<E>(folder: Path, may_create: Bool = false, change: fn(edit Store) 
 
 // Reclaims the space of every node that has been replaced.
 pub fn compact(folder: Path) {
+  claim before Store.remove_other_files(store, _) { is_committed(store) }
+
   _lock = lock(folder)
   var store = open_to_write(folder, may_create: false)
 
@@ -109,11 +112,22 @@ pub fn compact(folder: Path) {
   store.move_to_next_file(folder)
 }
 
+// The last commit that this command tried has succeeded, and its head names this store's file.
+spec fn is_committed(store: Store) -> Bool {
+  last Store.commit(committed, _) returned _
+    and committed.head.file_number == store.head.file_number
+}
+
 fn lock(folder: Path) -> io.Lock {
   io.lock("{folder}/") catch io.Error { reason: :missing, .. } { fail Missing {} }
 }
 
 fn open_to_write(folder: Path, may_create: Bool) -> Store {
+  // The transaction's nodes start on a page that's past all that has been committed.
+  claim if succeeds {
+    result.file.start % page_bytes == 0 and result.file.start >= result.head.end
+  }
+
   head = read_head(folder) else return start_store(folder, may_create)
   file = io.open_to_write(
     nodes_path(folder, head.file_number),
@@ -142,7 +156,7 @@ fn start_store(folder: Path, may_create: Bool) -> Store {
 
 fn Store.commit(edit self, folder: Path) {
   // The head is replaced only after the nodes have been synced, and none is written after that.
-  claim before io.save(_, _) { io.File.sync returned _ }
+  claim before io.save(_, _, durable) { durable and io.File.sync returned _ }
   claim before io.File.write_at(_, _, _) { io.File.sync never called }
   claim if succeeds { io.save returned _ }
 

@@ -54,6 +54,7 @@ test "a transaction that fails changes nothing" {
 
 test "a power cut leaves the old commit or the new one" {
   set_both("a")
+  Disk.garbles_torn_writes = each(false, true)
   Disk.power_loss_after = each(0..12)
   is_committed = {
     set_both("b")
@@ -67,6 +68,68 @@ test "a power cut leaves the old commit or the new one" {
   expect both() == ["b", "b"] or (not is_committed and both() == ["a", "a"])
   set_both("c")
   expect both() == ["c", "c"]
+}
+
+test "a transaction writes to no page that has part of a commit" {
+  set_both("a".repeat(each(1, 3000)))
+  committed_size = Fs.files["db/nodes-1"].size
+  set_both("b")
+  expect Fs.files["db/nodes-1"][committed_size..committed_size.round_up(4096)].all(
+    byte => byte == 0
+  )
+}
+
+type Job = write | compact
+
+// Runs a job on a copy of the disk, and kills it after so many changes. Returns the disk that it
+// leaves, and whether it finished first.
+fn Job.killed_after(self, changes: Int, value: Str) -> (FakeDisk, Bool) {
+  with Fs, Disk, FileInfo, FileControl = Disk.at_snapshot() {
+    Disk.snapshot_at = changes
+    match self {
+      :write => set_both(value)
+      :compact => compact("db")
+    }
+
+    (Disk.at_snapshot(), not Disk.has_snapshot())
+  }
+}
+
+// Visits what the job leaves if it's killed at each of its changes, and then if it finishes.
+fn Job.each_ending<E>(self, value: Str, visit: fn(FakeDisk, Bool) fails E) {
+  var changes = 0
+  loop {
+    (disk, is_finished) = @killed_after(changes, value)
+    visit(disk, is_finished)
+    if is_finished { return }
+    changes += 1
+  }
+}
+
+fn both_after_power_cut(disk: FakeDisk, seed: Int) -> List<Text> {
+  with Fs, Disk, FileInfo, FileControl = disk.at_snapshot() {
+    Disk.restart(seed)
+    both()
+  }
+}
+
+// A killed job may leave a head that others can read, but that a power cut would take back.
+test "no commit is lost if one job is killed, and the power fails during the next" {
+  (first, second) = (each(Job.all), each(Job.all))
+  set_both("a")
+  first.each_ending("b", (killed, is_first_finished) => {
+    with Fs, Disk, FileInfo, FileControl = killed.at_snapshot() {
+      seen = both()
+      durable: List<Text> = if is_first_finished { seen } else { ["a", "a"] }
+      written: List<Text> = if second is :write { ["c", "c"] } else { seen }
+      second.each_ending("c", (disk, is_finished) => {
+        for seed in 0..20 {
+          found = both_after_power_cut(disk, seed)
+          expect found == written or (not is_finished and (found == seen or found == durable))
+        }
+      })
+    }
+  })
 }
 
 test "a damaged head is noticed" (position: u8) {
