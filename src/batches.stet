@@ -15,6 +15,7 @@ pub type Batch {
   pub readonly selection: Selection,
   pub readonly parent_column: Size?,  // which has a row's parent's key, or none at the top level
   pub readonly lists: Map<Value, Shortlist>,
+  pub readonly row_count: Int = 0,  // how many rows it has been offered
 }
   // Every parent has the whole limit to itself, and is never offered another's child.
   claim every _, list in @lists { list.limit == (@selection.limit else no_limit) }
@@ -51,6 +52,7 @@ pub fn Batch.offer(edit self, take row: Row) -> Bool {
     }
   }
 
+  @row_count += 1
   if not @selection.filter.accepts(row) { return false }
 
   key = if @parent_column is some(column) { row[column] } else { top_key }

@@ -1,6 +1,7 @@
 // Chooses the cheapest route for a flat query, once its parents are known.
 //
-// The trees count their own entries, so there are no statistics to gather or to go stale.
+// The trees count their own entries, so there are no statistics to gather or to go stale. But they
+// can't say how soon a filter will fill a limit, so a route that overruns its estimate is given up.
 import ./requests { Selection }
 import ./routes { Route }
 import ./schema { Table }
@@ -19,7 +20,12 @@ const sample_size = 64
 // A filter that no route measures is assumed to pass one row in this many.
 const guessed_rarity = 4
 
-pub data Estimate { route: Route, cost: Int }
+pub data Estimate {
+  route: Route,
+  cost: Int,
+  max_cost: Int?,  // whatever the filter passes, or none if only a sample was measured
+  row_cost: Int,
+}
 
 // Returns an estimate for each route, with the cheapest first.
 pub fn rank(
@@ -41,28 +47,46 @@ pub fn rank(
   for number, route in choices {
     measured = samples[number]
     rarity = measured.rows(none) / max(most_matches, 1)
-    rows_per_match = if route.condition_count() == condition_count {
-      1
-    } else {
-      max(rarity, guessed_rarity)
-    }
-
+    all_match = route.condition_count() == condition_count
+    rows_per_match = if all_match { 1 } else { max(rarity, guessed_rarity) }
     rows_per_range = if route.early_stop is some(stop) {
       stop.limit.checked_mul(rows_per_match)
     } else {
       none
     }
 
-    seeks = if route.is_seek() { measured.range_count } else { 0 }
-    cost = seeks * seek_cost + measured.rows(rows_per_range) * row_cost(route, table_bytes)
-    estimates.push(Estimate { route, cost })
+    seeking = if route.is_seek() { measured.range_count * seek_cost } else { 0 }
+    row_cost = cost_of_row(route, table_bytes)
+    most_rows = measured.rows(if all_match { rows_per_range } else { none })
+    estimates.push(Estimate {
+      route,
+      cost: seeking + measured.rows(rows_per_range) * row_cost,
+      max_cost: if measured.is_whole() { seeking + most_rows * row_cost } else { none },
+      row_cost,
+    })
   }
 
   estimates.sort_by(estimate => estimate.cost)
   estimates
 }
 
-fn row_cost(route: Route, table_bytes: Size) -> Int {
+// If the cheapest route hasn't ended after so many rows, the one of this rank is read instead.
+pub data Fallback { after_rows: Int, rank: Size }
+
+// Falls back to the route that's cheapest at its worst, once the first has overrun its estimate by
+// that much. So a query costs at most a few scans of its table, however wrong the guess was.
+// Returns none if the first route is that one.
+pub fn fallback(estimates: [Estimate]) -> Fallback? {
+  max_cost =
+    estimates.filter_map(each => each.max_cost).min() else panic("a scan is measured whole")
+  rank = estimates.find_where(each => each.max_cost == max_cost) else panic("it came from one")
+  if rank == 0 { return none }
+
+  first = estimates[0]
+  Fallback { after_rows: (first.cost + max_cost) / first.row_cost, rank }
+}
+
+fn cost_of_row(route: Route, table_bytes: Size) -> Int {
   if route.is_table { return 1 }
   if table_bytes <= nodes.cache_bytes { cached_lookup_cost } else { uncached_lookup_cost }
 }
@@ -82,6 +106,8 @@ fn sample(edit database: Store, route: Route, keys: [Value]) -> Sample {
 
   Sample { range_count, sizes }
 }
+
+fn Sample.is_whole(self) -> Bool { @sizes.size == @range_count }
 
 // Estimates the rows in all of the route's ranges, if it reads at most so many of each.
 fn Sample.rows(self, rows_per_range: Int?) -> Int {

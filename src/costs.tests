@@ -3,6 +3,7 @@ import ./catalog
 import ./changes
 import ./execution
 import ./plans
+import ./queries
 import ./requests
 
 with Fs, Disk, FileInfo, FileControl = FakeDisk.new()
@@ -35,8 +36,14 @@ fn choice(edit database: Store, request: Str) -> Text {
   answers =
     execution.run(edit database, declared, plans.flatten(requests.parse(request, declared), "top"))
   answer = answers[answers.size - 1]
-  route = answer.estimates[0].route
-  "{if route.is_seek() { "seek" } else { "scan" }} {route.index.name}: {answer.rows_read}"
+  first = answer.estimates[0].route
+  fallback = answer.fallback else return reading(first, answer.rows_read)
+  second = answer.estimates[fallback.rank].route
+  "{reading(first, fallback.after_rows)}, then {reading(second, answer.rows_read)}"
+}
+
+fn reading(route: Route, row_count: Int) -> Text {
+  "{if route.is_seek() { "seek" } else { "scan" }} {route.index.name}: {row_count}"
 }
 
 test "it seeks for a few rows, and scans for many" {
@@ -59,4 +66,48 @@ test "it seeks for a few rows, and scans for many" {
   ] {
     expect choice(edit database, request) == expected
   }
+}
+
+test "it gives up on an early stop if too few rows pass the filter" {
+  var database = league()
+  for (request, expected) in [
+    (`games(where goals = 1 order by day limit 5)`, "scan games(day): 30"),
+    (`games(where goals = 9 order by day limit 5)`, "scan games(day): 186, then scan games: 1000"),
+    (`games(where goals = 9 limit 5)`, "scan games: 1000"),
+    (`games(where day >= 900 limit 1)`, "scan games: 614, then seek games(day): 100"),
+    (
+      `teams { games(where goals = 9 order by day limit 1) }`,
+      "seek games(team, day): 260, then scan games: 1000",
+    ),
+  ] {
+    expect choice(edit database, request) == expected
+  }
+}
+
+test "it gives up on seeks if a parent that it didn't measure has most of the rows" {
+  catalog.define(
+    "db",
+    `table teams { key id: int, many games: games.team = id }`
+      + `table games { key id: int, team: int, index (team) }`,
+  )
+
+  teams = List.filled_by(100, id => "\{\"put\": \"teams\", \"row\": \{\"id\": {id}}}\n")
+  games =
+    List.filled_by(1000, id => "\{\"put\": \"games\", \"row\": \{\"id\": {id}, \"team\": 99}}\n")
+  changes.write("db", (teams + games).join(""))
+  var database = store.open("db")
+  expect choice(edit database, `teams { games }`) == "seek games(team): 233, then scan games: 1000"
+}
+
+test "a route that was given up is in the plans, and its rows aren't in the result twice" {
+  var output = List<u8>()
+  request = `games(where goals = 0 and not (day > 0 and day < 990) order by day limit 3) { id }`
+  queries.answer(league(), request, shows_plans: true, piece => output.extend(piece))
+  lines = output.utf8_lossy().lines().map(line => "{line.trim()}")
+  expect lines[..4] == ["[", `{"id": 0},`, `{"id": 994}`, "]"]
+  expect lines.last_items(3) == [
+    "gave up on scan games(day), ascending until the limit (cost 72) after 178 rows",
+    "chose scan games (cost 1000)",
+    "read 1,000 rows, returned 2",
+  ]
 }

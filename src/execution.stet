@@ -1,7 +1,8 @@
 // Runs a plan's flat queries.
 import ./batches { Batch }
-import ./costs { Estimate }
+import ./costs { Estimate, Fallback }
 import ./plans { FlatQuery, Join, Parent, Plan }
+import ./requests { Selection }
 import ./routes { Route }
 import ./schema { Schema, Table }
 import ./shortlists { Candidate }
@@ -18,8 +19,9 @@ type Found = Map<Value, Frozen<Row>?>
 // What a flat query returned, and how.
 pub data Answer {
   lists: Map<Value, List<FlatRow>>,  // one for each parent key that it was given
-  estimates: List<Estimate>,         // The first is for the route that it took.
-  rows_read: Int,
+  estimates: List<Estimate>,         // The first is for the route that it tried first.
+  fallback: Fallback?,               // if it gave up on that one
+  rows_read: Int,                    // along the route that it finished
 }
 
 // Returns an answer for each of the plan's queries.
@@ -71,8 +73,9 @@ fn run_query(edit database: Store, declared: Schema, query: FlatQuery, keys: [Va
   parent_column = query.parent?.relation.child_column
   choices = routes.all(source, selection, parent_column)
   estimates = costs.rank(edit database, source, choices, selection, keys)
-  var batch = Batch.new(selection, parent_column, keys)
-  rows_read = read_rows(edit database, source, estimates[0].route, keys, edit batch)
+  (batch, fallback) =
+    read_cheapest(edit database, source, estimates, keys, selection, parent_column)
+  rows_read = batch.row_count
 
   // A join never drops a row, so it can wait until the limits have been applied.
   var lists = Map<Value, List<FlatRow>>(), found = query.joins.map(_ => Found())
@@ -82,39 +85,64 @@ fn run_query(edit database: Store, declared: Schema, query: FlatQuery, keys: [Va
     lists[key] = join_all(edit database, declared, query.joins, candidates, edit found)
   }
 
-  Answer { lists, estimates, rows_read }
+  Answer { lists, estimates, fallback, rows_read }
 }
 
-// Offers the batch the rows along a route, and returns how many it read.
+// Fills a batch along the first route, or along the fallback if that takes too long.
+fn read_cheapest(
+  edit database: Store,
+  source: Table,
+  estimates: [Estimate],
+  keys: [Value],
+  selection: Selection,
+  parent_column: Size?,
+) -> (Batch, Fallback?) {
+  fallback = costs.fallback(estimates)
+  first = estimates[0].route
+  empty = Batch.new(selection, parent_column, keys)
+  if read_rows(edit database, source, first, keys, empty, fallback?.after_rows) is some(batch) {
+    return (batch, none)
+  }
+
+  safest = estimates[fallback?.rank else panic("a route is given up only for a fallback")].route
+  batch = read_rows(edit database, source, safest, keys, Batch.new(selection, parent_column, keys))
+    else panic("the fallback is never given up")
+  (batch, fallback)
+}
+
+// Offers the batch the rows along a route. Returns none if there are more than `max_rows`.
 pub fn read_rows(
   edit database: Store,
   source: Table,
   route: Route,
   keys: [Value],
-  edit batch: Batch,
-) -> Int {
-  claim identical(batch.selection, old batch.selection)
-  claim every key: Value { batch.lists.has(key) == (old batch.lists).has(key) }
+  take batch: Batch,
+  max_rows: Int? = none,
+) -> Batch? {
+  claim if succeeds and result is some(filled) {
+    identical(filled.selection, old batch.selection)
+      and every key: Value { filled.lists.has(key) == (old batch.lists).has(key) }
+  }
 
   tree = database.tree(route.index.name)
   direction = route.early_stop?.direction else :ascending
-  var rows_read = 0
   for number in 0..route.range_count(keys) {
     range = route.range(keys, number)
     var cursor = tree.range(edit database.file, range.low, range.high, direction), matched = 0
     while matched != route.early_stop?.limit and cursor.next(edit database.file) is some(entry) {
+      if batch.row_count == max_rows { return none }
+
       row = if route.is_table {
         tables.decode_row(entry.value())
       } else {
         tables.indexed_row(edit database, source, entry.value())
       }
 
-      rows_read += 1
       if batch.offer(row) { matched += 1 }
     }
   }
 
-  rows_read
+  batch
 }
 
 // Adds its single children to each row.

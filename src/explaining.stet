@@ -1,5 +1,5 @@
 // Describes the flat queries behind a result.
-import ./costs { Estimate }
+import ./costs { Estimate, Fallback }
 import ./execution { Answer }
 import ./filters { Filter }
 import ./plans { FlatQuery, Join, Parent, Plan }
@@ -35,13 +35,22 @@ fn query_lines(query: FlatQuery, answer: Answer, plan: Plan, declared: Schema) -
 
   for join in query.joins { lines.push(join_line(join, plan, declared)) }
   for rank, estimate in answer.estimates {
-    lines.push("{if rank == 0 { "chose" } else { "rejected" }} {route_of(estimate, source)}")
+    lines.push(verdict_on(route_of(estimate, source), rank, answer.fallback))
   }
 
   var returned = 0
   for _, rows in answer.lists { returned += rows.size }
   lines.push("read {answer.rows_read.with_noun("row", "rows")}, returned {returned}")
   lines
+}
+
+fn verdict_on(route: Str, rank: Int, fallback: Fallback?) -> Text {
+  if rank == (fallback?.rank else 0) { return "chose {route}" }
+  if rank == 0 and fallback is some(used) {
+    return "gave up on {route} after {used.after_rows.with_noun("row", "rows")}"
+  }
+
+  "rejected {route}"
 }
 
 fn condition_for(parent: Parent, plan: Plan, declared: Schema) -> Text {

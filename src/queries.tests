@@ -343,8 +343,9 @@ fn check_routes(seed: u64, scale: Scale, key_kind: Kind) {
     })
 
     for route in routes.all(declared.tables[0], selection, parent_column) {
-      var batch = Batch.new(selection, parent_column, keys)
-      _ = execution.read_rows(edit database, declared.tables[0], route, keys, edit batch)
+      empty = Batch.new(selection, parent_column, keys)
+      batch = execution.read_rows(edit database, declared.tables[0], route, keys, empty)
+        else panic("it may read any number of rows")
       lists = batch.finish()
       expect keys.map(key => lists[key].map(kept => kept.row)) == expected
     }

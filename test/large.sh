@@ -37,6 +37,12 @@ expect "$(grep -c '"day"' all) $(grep -c '"body"' all)" "30000 60000"
 expect "$(grep 'flat quer' few)" "3 flat queries"
 expect "$(awk '$1 == "read" { printf "%s ", $2 }' few)" "5 15 30 "
 
+# No row passes this filter, so the index that has the order is soon given up for a scan.
+"$PROGRAM" query db --plans 'comments(where body = "none" order by post limit 5)' > rare
+expect "$(grep -c 'chose scan comments (' rare)" 1
+lookups=$(awk '/gave up on scan comments\(post\)/ { gsub(",", ""); print $(NF - 1) }' rare)
+[ "$lookups" -lt 70000 ]
+
 # A writer that's killed at any moment leaves all of its changes or none.
 sed 's/"hi"/"bye"/' rows > changed
 for delay in 0.2 0.5 0.8; do
