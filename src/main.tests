@@ -2,7 +2,7 @@
 import json
 import shlex
 import server/scenarios {
-  CommandResult, check_all_or_nothing, check_concurrent, run_command, write_file,
+  CommandResult, check_all_or_nothing, check_concurrent, read_file_bytes, run_command, write_file,
 }
 import ./samples { blog_rows, blog_schema }
 
@@ -173,5 +173,61 @@ test "each kind of failure has its exit code" with scenarios {
     write_file("db/head", "scribble")
     expect run_command("query db authors")
       == failure(3, "the database is damaged: the head fails its checksum")
+  })
+}
+
+type Harm = flip_a_bit | zero_a_stretch | cut_short
+
+fn Harm.apply(self, edit contents: List<u8>, at: Size) {
+  match self {
+    :flip_a_bit => contents[at] ^= 1 << (at % 8)
+    :zero_a_stretch => for edit byte in contents[at..min(at + 512, contents.size)] { byte = 0 }
+    :cut_short => contents.truncate(at)
+  }
+}
+
+fn is_right_or_damaged(found: CommandResult, right: CommandResult) -> Bool {
+  found == right
+    or (found.exit_code == 3 and found.stdout == "" and found.stderr.contains("is damaged"))
+}
+
+test "damage gives an error or the right answer, even after a write or a compaction" (
+  position: u16,
+  harm: Harm,
+  writer: Writer,
+) with scenarios {
+  path = each("db/head", "db/nodes-1")
+  with_blog(() => {
+    before = run_command(read_all)
+    for command in [
+      "define sound schema",
+      "write sound rows",
+      writer.arguments.replace("db", "sound"),
+    ] {
+      expect run_command(command) == CommandResult {}
+    }
+
+    after = run_command(read_all.replace("db", "sound"))
+
+    var contents = read_file_bytes(path) else panic("a database has both files")
+    harm.apply(edit contents, Int(position) % contents.size)
+    write_file(path, contents)
+
+    expect is_right_or_damaged(run_command(read_all), before)
+    written = run_command(writer.arguments)
+    expect is_right_or_damaged(written, CommandResult {})
+    expect is_right_or_damaged(
+      run_command(read_all),
+      if written.exit_code == 0 { after } else { before },
+    )
+  })
+}
+
+test "nodes that are sound, but from another database, are damage" with scenarios {
+  with_blog(() => {
+    expect run_command("define other schema") == CommandResult {}
+    expect run_command("write other -", input: blog_rows.replace("Ada", "Eve")) == CommandResult {}
+    write_file("db/nodes-1", read_file_bytes("other/nodes-1") else panic("it was just written"))
+    expect run_command("query db authors").exit_code == 3
   })
 }
