@@ -3,7 +3,7 @@ import json
 import scan { Scanner }
 import ./schema { Column, Table }
 import ./syntax { eat_keyword, next_offset, read_name }
-import ./values { Row, Value }
+import ./values { Row, Value, precedes }
 
 // A symbol comes before any other that it starts with, so that the parser can try them in order.
 pub table Operator | symbol: Str {
@@ -22,7 +22,30 @@ pub type Filter =
   | all_of(List<Filter>)
   | any_of(List<Filter>)
 
-// Null equals itself, and is neither less nor greater than anything.
+// What a filter means. Null equals itself, and is neither less nor greater than anything.
+pub spec fn passes(row: Row, filter: Filter) -> Bool {
+  match filter {
+    :compare(column, operator, value) =>
+      row.get(column) is some(own) and is_so(own, operator, value)
+    :one_of(column, choices) => row.get(column) is some(own) and choices.has(own)
+    :negation(inner) => not passes(row, inner)
+    :all_of(parts) => every part in parts { passes(row, part) }
+    :any_of(parts) => any part in parts { passes(row, part) }
+  }
+}
+
+spec fn is_so(left: Value, operator: Operator, right: Value) -> Bool {
+  are_ordered = left is not :null and right is not :null
+  match operator {
+    :equal => left == right
+    :not_equal => left != right
+    :less => are_ordered and precedes(left, right)
+    :greater => are_ordered and precedes(right, left)
+    :at_most => are_ordered and not precedes(right, left)
+    :at_least => are_ordered and not precedes(left, right)
+  }
+}
+
 fn Operator.holds(self, left: Value, right: Value) -> Bool {
   match self {
     :equal => left == right
@@ -36,6 +59,8 @@ fn Operator.holds(self, left: Value, right: Value) -> Bool {
 }
 
 pub fn Filter.accepts(self, row: Row) -> Bool {
+  claim result == passes(row, self)
+
   match self {
     :compare(column, operator, value) => operator.holds(row[column], value)
     :one_of(column, values) => values.has(row[column])

@@ -9,15 +9,40 @@ import ./filters { Filter }
 import ./schema { Relation, Schema, Table }
 import ./storage/trees { Direction }
 import ./syntax { eat_keyword, next_offset, read_name }
-import ./values { Row }
+import ./values { Row, Value, branches_below, key_bytes, precedes }
+
+part proofs/requests
 
 pub data OrderTerm { column: Size, direction: Direction }
 
 // Which rows of a table each parent gets. The order ends with the table's key, so no rows tie.
 pub data Selection { table: Size, filter: Filter, order: List<OrderTerm>, limit: Size? }
 
+// In the first term of the order on which the two rows differ, `first` is ahead.
+pub spec fn is_ahead(first: Row, second: Row, order: [OrderTerm]) -> Bool {
+  term = order.first() else return false
+  (a, b) = (value_for(term, first), value_for(term, second))
+  if a == b { return is_ahead(first, second, order[1..]) }
+  if term.direction is :ascending { precedes(a, b) } else { precedes(b, a) }
+}
+
+spec fn value_for(term: OrderTerm, row: Row) -> Value { row.get(term.column) else :null }
+
+spec fn term_bytes(term: OrderTerm, row: Row) -> [u8] {
+  bytes = key_bytes(value_for(term, row))
+  if term.direction is :ascending { bytes } else { inverted(bytes) }
+}
+
+spec fn inverted(bytes: [u8]) -> [u8] { bytes.map(byte => ~byte) }
+
+pub spec fn sort_key_of(row: Row, order: [OrderTerm]) -> [u8] {
+  order.flat_map(term => term_bytes(term, row))
+}
+
 // Returns bytes that sort as the rows should.
 pub fn Selection.sort_key(self, row: Row) -> List<u8> {
+  claim result == sort_key_of(row, @order)
+
   var key = List<u8>()
   for term in @order {
     start = key.size

@@ -1,6 +1,8 @@
 // The values that a table holds, and how they're spelled in a tree's keys.
 import json
 
+part proofs/values
+
 pub type Kind = int | text | bool
 
 pub type Value = null | bool(Bool) | int(Int) | text(Text)
@@ -18,8 +20,20 @@ pub fn Value.kind(self) -> Kind? {
   }
 }
 
-// Orders values of one kind. Null comes before all others, and texts go by their code points.
+// Null comes before all other values, and texts go by their code points, as their UTF-8 does.
+pub spec fn precedes(first: Value, second: Value) -> Bool {
+  match (first, second) {
+    (:bool(a), :bool(b)) => b and not a
+    (:int(a), :int(b)) => a < b
+    (:text(a), :text(b)) => a < b
+    else => first is :null and second is not :null
+  }
+}
+
+// Orders values of one kind.
 pub fn Value.is_before(self, other: Value) -> Bool {
+  claim result == precedes(self, other)
+
   match (self, other) {
     (:bool(a), :bool(b)) => a < b
     (:int(a), :int(b)) => a < b
@@ -43,9 +57,24 @@ pub fn Value.json(self) -> Text {
   out
 }
 
+pub spec fn key_bytes(value: Value) -> [u8] {
+  match value {
+    :null => [0]
+    :bool(flag) => [if flag { 2 } else { 1 }]
+    :int(number) => [3] + int_bytes(number)
+    :text(text) => [4] + text_bytes(text.bytes)
+  }
+}
+
+spec fn int_bytes(number: Int) -> [u8] { big_endian_bytes(max(number + (1 << 63), 0), 8) }
+
+spec fn text_bytes(text: [u8]) -> [u8] { text.map(byte => byte +% 1) + [0] }
+
 // Appends the value to a key. Keys sort as their values do, and no value's bytes are the start of
 // another's, so a key of several values sorts by the first, then by the second, and so on.
 pub fn Value.add_key(self, edit key: List<u8>) {
+  claim key == old key + key_bytes(self)
+
   match self {
     :null => key.push(0)
     :bool(flag) => key.push(if flag { 2 } else { 1 })

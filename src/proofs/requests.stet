@@ -1,0 +1,47 @@
+// Why sort keys put rows in the order that was asked for.
+part of requests
+
+pub proof fn sort_keys_follow_the_order(first: Row, second: Row, order: [OrderTerm]) {
+  claim if is_ahead(first, second, order) { sort_key_of(first, order) < sort_key_of(second, order) }
+
+  if not is_ahead(first, second, order) { return }
+  (term, rest) = (order[0], order[1..])
+  (a, b) = (value_for(term, first), value_for(term, second))
+  prove sort_key_of(first, order) == term_bytes(term, first) + sort_key_of(first, rest)
+  prove sort_key_of(second, order) == term_bytes(term, second) + sort_key_of(second, rest)
+  if a == b {
+    sort_keys_follow_the_order(first, second, rest)
+    less_past(sort_key_of(first, order), sort_key_of(second, order), term_bytes(term, first).size)
+    return
+  }
+
+  values.keys_sort_as_values(a, b)
+  values.keys_sort_as_values(b, a)
+  if term.direction is :descending { inverting_swaps(key_bytes(b), key_bytes(a)) }
+  branch_decides(
+    term_bytes(term, first),
+    term_bytes(term, second),
+    sort_key_of(first, rest),
+    sort_key_of(second, rest),
+  )
+}
+
+proof fn inverting_swaps(low: [u8], high: [u8]) {
+  require branches_below(low, high)
+  claim branches_below(inverted(high), inverted(low))
+
+  if low[0] == high[0] {
+    inverting_swaps(low[1..], high[1..])
+    prove inverted(low)[1..] == inverted(low[1..]) and inverted(high)[1..] == inverted(high[1..])
+  }
+}
+
+proof fn branch_decides(low: [u8], high: [u8], after_low: [u8], after_high: [u8]) {
+  require branches_below(low, high)
+  claim low + after_low < high + after_high
+
+  if low[0] == high[0] {
+    branch_decides(low[1..], high[1..], after_low, after_high)
+    less_past(low + after_low, high + after_high, 1)
+  }
+}
