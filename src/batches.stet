@@ -2,9 +2,12 @@
 //
 // The rows may come in any order, and may include ones that nobody wants. So how a query reads its
 // table can't affect the answer, as long as no row that belongs in it is missed or read twice.
-import ./requests { Selection }
+import ./filters { passes }
+import ./requests { Selection, is_selected, sort_key_of }
 import ./shortlists { Candidate, Shortlist, are_first }
 import ./values { Row, Value }
+
+part proofs/batches
 
 const no_limit = 1 << 56
 
@@ -15,13 +18,35 @@ pub type Batch {
   pub readonly selection: Selection,
   pub readonly parent_column: Size?,  // which has a row's parent's key, or none at the top level
   pub readonly lists: Map<Value, Shortlist>,
-  pub readonly row_count: Int = 0,  // how many rows it has been offered
+  pub readonly rows: ProofOnly<List<Row>> = proof_only([]),  // all that it has been offered
+  pub readonly row_count: Size = 0,
 }
+  claim @row_count == @rows.size
+
   // Every parent has the whole limit to itself, and is never offered another's child.
   claim every _, list in @lists { list.limit == (@selection.limit else no_limit) }
   claim every key, list in @lists {
     every candidate in list.offered { is_child(candidate.row, @parent_column, key) }
   }
+
+  // It's offered each of its own children that passes the filter, once.
+  claim every key, list in @lists {
+    rows_of(list.offered)
+      == children_among(@rows, @parent_column, key).filter(row => passes(row, @selection.filter))
+  }
+  claim every _, list in @lists { have_sort_keys(list.offered, @selection) }
+
+pub spec fn rows_of(candidates: [Candidate]) -> [Row] { candidates.map(candidate => candidate.row) }
+
+spec fn have_sort_keys(candidates: [Candidate], selection: Selection) -> Bool {
+  every candidate in candidates {
+    candidate.sort_key == sort_key_of(candidate.row, selection.order)
+  }
+}
+
+pub spec fn children_among(rows: [Row], parent_column: Size?, key: Value) -> [Row] {
+  rows.filter(row => is_child(row, parent_column, key))
+}
 
 pub spec fn is_child(row: Row, parent_column: Size?, key: Value) -> Bool {
   if parent_column is some(column) { row.get(column) == key } else { key == top_key }
@@ -31,6 +56,7 @@ pub fn Batch.new(selection: Selection, parent_column: Size?, keys: [Value]) -> B
   claim identical(result.selection, selection) and result.parent_column == parent_column
   claim every key in keys { result.lists.has(key) }
   claim every _, list in result.lists { list.offered.is_empty() }
+  claim result.rows.is_empty()
 
   var lists = Map<Value, Shortlist>()
   for key in keys { lists[key] = Shortlist.new(selection.limit else no_limit) }
@@ -41,17 +67,12 @@ pub fn Batch.new(selection: Selection, parent_column: Size?, keys: [Value]) -> B
 pub fn Batch.offer(edit self, take row: Row) -> Bool {
   claim identical(@selection, old @selection) and @parent_column == old @parent_column
   claim every key: Value { @lists.has(key) == (old @lists).has(key) }
+  claim @rows == old @rows + [old row]
+  claim result
+    == (passes(old row, @selection.filter)
+      and any key, _ in @lists { is_child(old row, @parent_column, key) })
 
-  // A row that passes the filter is offered to its parent, and no other list changes.
-  claim every key, before in old @lists {
-    if @selection.filter.accepts(old row) and is_child(old row, @parent_column, key) {
-      @lists[key].offered
-        == before.offered + [Candidate { sort_key: @selection.sort_key(old row), row: old row }]
-    } else {
-      @lists[key].offered == before.offered
-    }
-  }
-
+  @rows = proof_only(@rows + [row])
   @row_count += 1
   if not @selection.filter.accepts(row) { return false }
 
@@ -68,7 +89,30 @@ pub fn Batch.finish(take self) -> Map<Value, List<Candidate>> {
     result.has(key) and are_first(result[key], list.offered, list.limit)
   }
 
+  claim every key: Value { result.has(key) == (old @lists).has(key) }
+
+  // Each gets what a search of all the rows for that parent alone would give.
+  claim every key, kept in result {
+    is_selected(rows_of(kept), children_among(old @rows, old @parent_column, key), old @selection)
+  }
+
+  spec batch = self
   var finished = Map<Value, List<Candidate>>()
   for key, list in take @lists { finished[key] = list.finish() }
+  prove every key, kept in finished {
+    is_selected(
+      rows_of(kept),
+      children_among(batch.rows, batch.parent_column, key),
+      batch.selection,
+    )
+  } by {
+    first_are_selected(
+      kept,
+      batch.lists[key].offered,
+      children_among(batch.rows, batch.parent_column, key),
+      batch.selection,
+    )
+  }
+
   finished
 }

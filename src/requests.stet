@@ -5,7 +5,7 @@
 //       latest: posts(order by published desc limit 3) { title }
 //     }
 import scan { Scanner }
-import ./filters { Filter }
+import ./filters { Filter, passes }
 import ./schema { Relation, Schema, Table }
 import ./storage/trees { Direction }
 import ./syntax { eat_keyword, next_offset, read_name }
@@ -17,6 +17,24 @@ pub data OrderTerm { column: Size, direction: Direction }
 
 // Which rows of a table each parent gets. The order ends with the table's key, so no rows tie.
 pub data Selection { table: Size, filter: Filter, order: List<OrderTerm>, limit: Size? }
+
+// `chosen` is what filtering `rows`, sorting them and applying the limit would give.
+pub spec fn is_selected(chosen: [Row], rows: [Row], selection: Selection) -> Bool {
+  opaque
+
+  matching = rows.filter(row => passes(row, selection.filter))
+  chosen.size == min(selection.limit else matching.size, matching.size)
+    and every j in 0..chosen.size, i in 0..j { not is_ahead(chosen[j], chosen[i], selection.order) }
+    and any rest: Rest { leaves(matching, chosen, rest, selection.order) }
+}
+
+pub spec data Rest { rows: List<Row> }
+
+// Each matching row is either chosen or among the rest, and none of those is ahead of a chosen one.
+pub spec fn leaves(matching: [Row], chosen: [Row], rest: Rest, order: [OrderTerm]) -> Bool {
+  is_permutation(chosen + rest.rows, matching)
+    and every winner in chosen, loser in rest.rows { not is_ahead(loser, winner, order) }
+}
 
 // In the first term of the order on which the two rows differ, `first` is ahead.
 pub spec fn is_ahead(first: Row, second: Row, order: [OrderTerm]) -> Bool {

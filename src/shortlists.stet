@@ -20,9 +20,9 @@ spec fn is_in_order(candidates: [Candidate]) -> Bool {
   every j in 0..candidates.size, i in 0..j { candidates[i].sort_key <= candidates[j].sort_key }
 }
 
-spec data Rest { candidates: List<Candidate> }
+pub spec data Rest { candidates: List<Candidate> }
 
-spec fn is_split(offered: [Candidate], chosen: [Candidate], rest: Rest) -> Bool {
+pub spec fn is_split(offered: [Candidate], chosen: [Candidate], rest: Rest) -> Bool {
   is_permutation(chosen + rest.candidates, offered)
     and every winner in chosen, loser in rest.candidates { winner.sort_key <= loser.sort_key }
 }

@@ -1,0 +1,42 @@
+// Why the candidates with the lowest sort keys are the rows that a selection asks for.
+part of batches
+
+proof fn first_are_selected(
+  kept: [Candidate],
+  offered: [Candidate],
+  children: [Row],
+  selection: Selection,
+) {
+  require are_first(kept, offered, selection.limit else no_limit), offered.size <= no_limit
+  require rows_of(offered) == children.filter(row => passes(row, selection.filter))
+  require have_sort_keys(offered, selection)
+  claim is_selected(rows_of(kept), children, selection)
+
+  prove every rest: shortlists.Rest {
+    if shortlists.is_split(offered, kept, rest) { is_selected(rows_of(kept), children, selection) }
+  } by {
+    dropped = rest.candidates
+    prove have_sort_keys(kept, selection) and have_sort_keys(dropped, selection)
+    prove every j in 0..kept.size, i in 0..j {
+      not requests.is_ahead(kept[j].row, kept[i].row, selection.order)
+    } by {
+      requests.sort_keys_follow_the_order(kept[j].row, kept[i].row, selection.order)
+    }
+
+    prove every winner in kept, loser in dropped {
+      not requests.is_ahead(loser.row, winner.row, selection.order)
+    } by {
+      requests.sort_keys_follow_the_order(loser.row, winner.row, selection.order)
+    }
+
+    permutation_map(kept + dropped, offered, candidate => candidate.row)
+    prove rows_of(kept + dropped) == rows_of(kept) + rows_of(dropped)
+    prove requests.leaves(
+      rows_of(offered),
+      rows_of(kept),
+      requests.Rest { rows: rows_of(dropped) },
+      selection.order,
+    )
+    unfold is_selected(rows_of(kept), children, selection)
+  }
+}
