@@ -37,12 +37,12 @@ fn choice(edit database: Store, request: Str) -> Text {
     execution.run(edit database, declared, plans.flatten(requests.parse(request, declared), "top"))
   answer = answers[answers.size - 1]
   first = answer.estimates[0].route
-  fallback = answer.fallback else return reading(first, answer.rows_read)
+  fallback = answer.fallback else return summary(first, answer.rows_read)
   second = answer.estimates[fallback.rank].route
-  "{reading(first, fallback.after_rows)}, then {reading(second, answer.rows_read)}"
+  "{summary(first, fallback.after_rows)}, then {summary(second, answer.rows_read)}"
 }
 
-fn reading(route: Route, row_count: Int) -> Text {
+fn summary(route: Route, row_count: Int) -> Text {
   "{if route.is_seek() { "seek" } else { "scan" }} {route.index.name}: {row_count}"
 }
 

@@ -1,10 +1,11 @@
 // Runs a plan's flat queries.
-import ./batches { Batch }
+import ./batches { children_among, rows_of }
 import ./costs { Estimate, Fallback }
 import ./plans { FlatQuery, Join, Parent, Plan }
-import ./requests { Selection }
-import ./routes { Route }
-import ./schema { Schema, Table }
+import ./reading { read_cheapest, read_rows }
+import ./requests { is_selected }
+import ./routes
+import ./schema { Schema }
 import ./shortlists { Candidate }
 import ./storage/store { Store }
 import ./tables
@@ -21,7 +22,8 @@ pub data Answer {
   lists: Map<Value, List<FlatRow>>,  // one for each parent key that it was given
   estimates: List<Estimate>,         // The first is for the route that it tried first.
   fallback: Fallback?,               // if it gave up on that one
-  rows_read: Int,                    // along the route that it finished
+  seen: ProofOnly<List<Row>>,        // the rows along the route that it finished
+  rows_read: Int,                    // how many those were
 }
 
 // Returns an answer for each of the plan's queries.
@@ -68,6 +70,12 @@ fn run_query(edit database: Store, declared: Schema, query: FlatQuery, keys: [Va
     }
   }
 
+  // The lists are made from the rows of a route that was read to its end.
+  claim if succeeds { is_answer_to(query, result) }
+  claim if succeeds {
+    last read_rows returned some(filled) and result.seen == filled.rows
+  }
+
   selection = query.source.selection
   source = declared.tables[selection.table]
   parent_column = query.parent?.relation.child_column
@@ -75,74 +83,50 @@ fn run_query(edit database: Store, declared: Schema, query: FlatQuery, keys: [Va
   estimates = costs.rank(edit database, source, choices, selection, keys)
   (batch, fallback) =
     read_cheapest(edit database, source, estimates, keys, selection, parent_column)
-  rows_read = batch.row_count
-
-  // A join never drops a row, so it can wait until the limits have been applied.
-  var lists = Map<Value, List<FlatRow>>(), found = query.joins.map(_ => Found())
-  for key, candidates in take batch.finish() {
-    invariant every _, rows in lists { rows.size <= (selection.limit else rows.size) }
-
-    lists[key] = join_all(edit database, declared, query.joins, candidates, edit found)
-  }
-
-  Answer { lists, estimates, fallback, rows_read }
+  (seen, rows_read) = (batch.rows, batch.row_count)
+  lists = join_lists(edit database, declared, query.joins, batch.finish())
+  Answer { lists, estimates, fallback, seen, rows_read }
 }
 
-// Fills a batch along the first route, or along the fallback if that takes too long.
-fn read_cheapest(
-  edit database: Store,
-  source: Table,
-  estimates: [Estimate],
-  keys: [Value],
-  selection: Selection,
-  parent_column: Size?,
-) -> (Batch, Fallback?) {
-  fallback = costs.fallback(estimates)
-  first = estimates[0].route
-  empty = Batch.new(selection, parent_column, keys)
-  if read_rows(edit database, source, first, keys, empty, fallback?.after_rows) is some(batch) {
-    return (batch, none)
+// Each parent's list is what a search of the rows that were read would give for that parent alone.
+pub spec fn is_answer_to(query: FlatQuery, answer: Answer) -> Bool {
+  every key, rows in answer.lists {
+    children = children_among(answer.seen, query.parent?.relation.child_column, key)
+    is_selected(own_parts(rows), children, query.source.selection) and have_own_parts(rows)
   }
-
-  safest = estimates[fallback?.rank else panic("a route is given up only for a fallback")].route
-  batch = read_rows(edit database, source, safest, keys, Batch.new(selection, parent_column, keys))
-    else panic("the fallback is never given up")
-  (batch, fallback)
 }
 
-// Offers the batch the rows along a route. Returns none if there are more than `max_rows`.
-pub fn read_rows(
+pub spec fn have_own_parts(rows: [FlatRow]) -> Bool {
+  every row in rows { row.size > 0 and row[0] is not none }
+}
+
+pub spec fn own_parts(rows: [FlatRow]) -> [Row] {
+  rows.map(row => if row.size > 0 and row[0] is some(own) { own.value } else { [] })
+}
+
+// A join never drops a row, so it can wait until the limits have been applied.
+fn join_lists(
   edit database: Store,
-  source: Table,
-  route: Route,
-  keys: [Value],
-  take batch: Batch,
-  max_rows: Int? = none,
-) -> Batch? {
-  claim if succeeds and result is some(filled) {
-    identical(filled.selection, old batch.selection)
-      and every key: Value { filled.lists.has(key) == (old batch.lists).has(key) }
+  declared: Schema,
+  joins: [Join],
+  take kept: Map<Value, List<Candidate>>,
+) -> Map<Value, List<FlatRow>> {
+  claim if succeeds {
+    every key: Value { result.has(key) == (old kept).has(key) }
   }
 
-  tree = database.tree(route.index.name)
-  direction = route.early_stop?.direction else :ascending
-  for number in 0..route.range_count(keys) {
-    range = route.range(keys, number)
-    var cursor = tree.range(edit database.file, range.low, range.high, direction), matched = 0
-    while matched != route.early_stop?.limit and cursor.next(edit database.file) is some(entry) {
-      if batch.row_count == max_rows { return none }
-
-      row = if route.is_table {
-        tables.decode_row(entry.value())
-      } else {
-        tables.indexed_row(edit database, source, entry.value())
-      }
-
-      if batch.offer(row) { matched += 1 }
+  claim if succeeds {
+    every key, rows in result {
+      own_parts(rows) == rows_of((old kept)[key]) and have_own_parts(rows)
     }
   }
 
-  batch
+  var lists = Map<Value, List<FlatRow>>(), found = joins.map(_ => Found())
+  for key, candidates in take kept {
+    lists[key] = join_all(edit database, declared, joins, candidates, edit found)
+  }
+
+  lists
 }
 
 // Adds its single children to each row.
@@ -155,8 +139,7 @@ fn join_all(
 ) -> List<FlatRow> {
   // No row is dropped, repeated or moved.
   claim if succeeds {
-    result.size == (old candidates).size
-      and every i, row in result { starts_with(row, (old candidates)[i].row) }
+    own_parts(result) == rows_of(old candidates) and have_own_parts(result)
   }
 
   var rows = List<FlatRow>()
@@ -170,10 +153,6 @@ fn join_all(
   }
 
   rows
-}
-
-spec fn starts_with(row: FlatRow, own: Row) -> Bool {
-  row.size > 0 and row[0] is some(first) and first.value == own
 }
 
 // Seeks a row's single child by its key, unless it's among those that were `found` before.

@@ -5,6 +5,7 @@ import random { Rng }
 import system { FakeDisk }
 import ./batches { Batch }
 import ./changes
+import ./reading
 import ./routes
 import ./values { Kind, Value }
 
@@ -344,7 +345,7 @@ fn check_routes(seed: u64, scale: Scale, key_kind: Kind) {
 
     for route in routes.all(declared.tables[0], selection, parent_column) {
       empty = Batch.new(selection, parent_column, keys)
-      batch = execution.read_rows(edit database, declared.tables[0], route, keys, empty)
+      batch = reading.read_rows(edit database, declared.tables[0], route, keys, empty)
         else panic("it may read any number of rows")
       lists = batch.finish()
       expect keys.map(key => lists[key].map(kept => kept.row)) == expected

@@ -64,7 +64,7 @@ fn Tree.entry_at(self, edit file: NodeFile, rank: Int) -> Entry {
 pub type Direction = ascending | descending
 
 // The entries that have yet to be visited are those of the ranks `low..high`.
-pub type Cursor { tree: Tree, low: Int, high: Int, direction: Direction, last: Entry? = none }
+pub type Cursor { tree: Tree, low: Size, high: Size, direction: Direction, last: Entry? = none }
 
 pub fn Tree.all(self) -> Cursor {
   Cursor { tree: self, low: 0, high: @size(), direction: :ascending }
