@@ -13,7 +13,8 @@ fn league() -> Store {
   catalog.define(
     "db",
     `table teams { key id: int, many games: games.team = id }`
-      + `table games { key id: int, team: int, day: int, goals: int, index (team, day), index (day) }`,
+      + `table games { key id: int, team: int, day: int, goals: int, index (team, day), index (day)`
+      + ` many season: games.team = team }`,
   )
 
   var lines = ""
@@ -62,6 +63,7 @@ test "it seeks for a few rows, and scans for many" {
     (`teams(limit 2) { games }`, "seek games(team, day): 100"),
     (`teams { games(order by day desc limit 3) }`, "seek games(team, day): 60"),
     (`teams { games(where day = 5) }`, "seek games(day): 1"),
+    (`games(where id in (0, 1, 20)) { season }`, "seek games(team, day): 100"),
     (`teams(where id < 0) { games }`, "scan games: 0"),
   ] {
     expect choice(edit database, request) == expected

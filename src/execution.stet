@@ -32,8 +32,20 @@ pub fn run(edit database: Store, declared: Schema, plan: Plan) -> List<Answer> {
     run_query.calls.size == plan.queries.size and result.size == plan.queries.size
   }
 
+  claim if succeeds { are_answers_to(plan.queries, result) }
+  claim if succeeds {
+    every number, call in run_query.calls {
+      call.result is some(answer) and identical(answer, result[number])
+    }
+  }
+
+  // No list is fetched twice, which would repeat its rows.
+  claim before run_query(_, _, _, keys) { has_no_repeats(keys) }
+
   var answers = List<Answer>()
-  for query in plan.queries {
+  for number, query in plan.queries {
+    invariant are_answers_to(plan.queries[..number], answers)
+
     keys: List<Value> = if query.parent is some(parent) {
       parent_keys(answers[parent.place.query], parent)
     } else {
@@ -46,14 +58,55 @@ pub fn run(edit database: Store, declared: Schema, plan: Plan) -> List<Answer> {
   answers
 }
 
-// Returns the value by which a row finds its children. A null is related to nothing.
+// Each query has the right lists, and has one for every parent that an earlier query returned.
+pub spec fn are_answers_to(queries: [FlatQuery], answers: [Answer]) -> Bool {
+  answers.size == queries.size and every number, query in queries {
+    is_answer_to(query, answers[number])
+      and if query.parent is some(parent) {
+        parent.place.query < number
+          and has_every_parent(answers[number], answers[parent.place.query], parent)
+      } else {
+        answers[number].lists.has(batches.top_key)
+      }
+  }
+}
+
+pub spec fn has_every_parent(answer: Answer, parents: Answer, parent: Parent) -> Bool {
+  every _, rows in parents.lists {
+    every row in rows {
+      if key_of(row, parent) is some(key) { answer.lists.has(key) }
+    }
+  }
+}
+
+spec fn has_no_repeats(keys: [Value]) -> Bool {
+  every j in 0..keys.size, i in 0..j { keys[i] != keys[j] }
+}
+
+// The value by which a row finds its children. A null is related to nothing.
+pub spec fn key_of(row: FlatRow, parent: Parent) -> Value? {
+  some(some(part)) = row.get(parent.place.part) else return none
+  key = try part.value.get(parent.relation.parent_column)
+  if key is :null { none } else { key }
+}
+
 pub fn key_in(row: FlatRow, parent: Parent) -> Value? {
+  claim result == key_of(row, parent)
+
   key = (try row[parent.place.part])[parent.relation.parent_column]
   if key is :null { none } else { key }
 }
 
 // Parents that have the same key share one list, which is only fetched once.
 fn parent_keys(parents: Answer, parent: Parent) -> List<Value> {
+  claim every _, rows in parents.lists {
+    every row in rows {
+      if key_of(row, parent) is some(key) { result.has(key) }
+    }
+  }
+
+  claim has_no_repeats(result)
+
   var keys = List<Value>()
   for _, rows in parents.lists { keys.append(rows.filter_map(row => key_in(row, parent))) }
   keys.sort_with((a, b) => a.is_before(b))

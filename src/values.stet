@@ -26,11 +26,19 @@ pub spec fn precedes(first: Value, second: Value) -> Bool {
     (:bool(a), :bool(b)) => b and not a
     (:int(a), :int(b)) => a < b
     (:text(a), :text(b)) => a < b
-    else => first is :null and second is not :null
+    else => kind_rank(first) < kind_rank(second)
   }
 }
 
-// Orders values of one kind.
+spec fn kind_rank(value: Value) -> Int {
+  match value {
+    :null => 0
+    :bool(_) => 1
+    :int(_) => 2
+    :text(_) => 3
+  }
+}
+
 pub fn Value.is_before(self, other: Value) -> Bool {
   claim result == precedes(self, other)
 
@@ -38,7 +46,9 @@ pub fn Value.is_before(self, other: Value) -> Bool {
     (:bool(a), :bool(b)) => a < b
     (:int(a), :int(b)) => a < b
     (:text(a), :text(b)) => a < b
-    else => self is :null and other is not :null
+    (:null, _) => other is not :null
+    (:bool(_), :int(_) | :text(_)) | (:int(_), :text(_)) => true
+    else => false
   }
 }
 
