@@ -3,8 +3,10 @@
 // Each list in the request becomes one query, which fetches that list for all its parents at once.
 // A single child is joined into the query of its parent. Two lists are never in the same query, so
 // they can't multiply each other's rows.
-import ./requests { Field, Request, Selection }
+import ./requests { Content, Field, Request, Selection }
 import ./schema { Relation }
+
+part proofs/plans
 
 // A query's rows are made of parts. Part 0 is from its own table, and part n from its nth join.
 pub data Place { query: Size, part: Size }
@@ -44,8 +46,58 @@ pub spec fn nested_list_count(request: Request) -> Int {
   })
 }
 
+// The first query has the request's top level, and the members have its fields.
+pub spec fn is_plan_for(request: Request, plan: Plan) -> Bool {
+  plan.queries.first() is some(top)
+    and top.parent is none
+    and identical(top.source.selection, request.selection)
+    and are_planned(request, plan.members, Place { query: 0, part: 0 }, plan.queries)
+}
+
+// There's a member for each field of the objects whose rows are at `place`.
+pub spec fn are_planned(
+  request: Request,
+  members: [Member],
+  place: Place,
+  queries: [FlatQuery],
+) -> Bool {
+  members.size == request.fields.size and every i, field in request.fields {
+    members[i].name == field.name and is_planned(field.content, members[i].origin, place, queries)
+  }
+}
+
+// A list comes from a query, and a single child from a join, that has its parent and its selection.
+pub spec fn is_planned(
+  content: Content,
+  origin: Origin,
+  place: Place,
+  queries: [FlatQuery],
+) -> Bool {
+  match content {
+    :column(column) => origin == :column(column)
+    :children(relation, children) => match origin {
+      :column(_) => false
+      :listed(number, inner) => relation.cardinality is :many
+        and queries.get(number) is some(query)
+        and query.parent is some(parent)
+        and parent.place == place
+        and parent.relation == relation
+        and identical(query.source.selection, children.selection)
+        and are_planned(children, inner, Place { query: number, part: 0 }, queries)
+      :joined(part, inner) => relation.cardinality is :one
+        and queries.get(place.query) is some(query)
+        and query.joins.get(part - 1) is some(join)
+        and join.parent.place == place
+        and join.parent.relation == relation
+        and identical(join.source.selection, children.selection)
+        and are_planned(children, inner, Place { query: place.query, part }, queries)
+    }
+  }
+}
+
 pub fn flatten(request: Request, root_name: Str) -> Plan {
   claim result.queries.size == 1 + nested_list_count(request)
+  claim is_plan_for(request, result)
 
   root = Source { path: root_name, selection: request.selection }
   var queries: List<FlatQuery> = [FlatQuery { source: root, parent: none }]
@@ -61,9 +113,17 @@ fn add_members(
   path: Str,
 ) -> List<Member> {
   claim queries.size == old queries.size + nested_list_count(request)
+  claim has_only_grown(old queries, queries) and are_planned(request, result, place, queries)
 
   var members = List<Member>()
-  for Field { name, content } in request.fields {
+  for number, Field { name, content } in request.fields {
+    invariant has_only_grown(old queries, queries) and members.size == number
+    invariant every i in 0..number {
+      members[i].name == request.fields[i].name
+        and is_planned(request.fields[i].content, members[i].origin, place, queries)
+    }
+
+    spec earlier = queries
     origin: Origin = match content {
       :column(column) => :column(column)
       :children(relation, children) => {
@@ -76,6 +136,14 @@ fn add_members(
           :listed(child.query, inner)
         }
       }
+    }
+
+    prove has_only_grown(earlier, queries)
+    prove is_planned(content, origin, place, queries)
+    prove every i in 0..number {
+      is_planned(request.fields[i].content, members[i].origin, place, queries)
+    } by {
+      stays_planned(request.fields[i].content, members[i].origin, place, earlier, queries)
     }
 
     members.push(Member { name, origin })
