@@ -85,9 +85,12 @@ spec fn has_no_repeats(keys: [Value]) -> Bool {
 
 // The value by which a row finds its children. A null is related to nothing.
 pub spec fn key_of(row: FlatRow, parent: Parent) -> Value? {
-  some(some(part)) = row.get(parent.place.part) else return none
-  key = try part.value.get(parent.relation.parent_column)
+  key = value_at(row, parent.place.part, parent.relation.parent_column)
   if key is :null { none } else { key }
+}
+
+pub spec fn value_at(row: FlatRow, part: Int, column: Int) -> Value {
+  if row.get(part) is some(some(values)) { values.value.get(column) else :null } else { :null }
 }
 
 pub fn key_in(row: FlatRow, parent: Parent) -> Value? {

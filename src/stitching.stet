@@ -6,16 +6,31 @@ import io
 import ./batches
 import ./execution { Answer, FlatRow }
 import ./plans { Member, Plan }
+import ./results { Fetched, new_line }
 
 const piece_bytes = 1 << 16
 
 type Stitcher { plan: read Plan, answers: [Answer], unwritten: Text = "" }
 
+spec fn Stitcher.fetched(self) -> Fetched { Fetched { plan: @plan, answers: @answers } }
+
+// All output goes through here, so that claims can say what it was.
+fn send(piece: [u8], write: fn([u8]) fails io.Error) -> ProofOnly<List<u8>> {
+  claim if succeeds { result == piece }
+
+  write(piece)
+  proof_only(piece)
+}
+
+spec fn sent() -> [u8] { send.calls.flat_map(call => call.result else []) }
+
 // Each item of a list is on a line of its own.
 pub fn write_json(plan: Plan, answers: [Answer], write: fn([u8]) fails io.Error) {
+  claim if succeeds { sent() == Fetched { plan, answers }.json() }
+
   var stitcher = Stitcher { plan, answers }
   stitcher.add_list(answers[0].lists[batches.top_key], plan.members, 0, write)
-  write(stitcher.unwritten + "\n")
+  _ = send(stitcher.unwritten + "\n", write)
 }
 
 fn Stitcher.add_list(
@@ -25,13 +40,21 @@ fn Stitcher.add_list(
   depth: Int,
   write: fn([u8]) fails io.Error,
 ) {
+  claim identical(@fetched(), old @fetched())
+  claim if succeeds {
+    sent() + @unwritten.bytes == old @unwritten.bytes + @fetched().list_json(rows, members, depth)
+  }
+
   @unwritten.add("[")
   for index, row in rows {
+    invariant sent() + @unwritten.bytes
+      == old @unwritten.bytes + "[".bytes + @fetched().items_json(rows[..index], members, depth + 1)
+
     if index > 0 { @unwritten.add(",") }
     @start_line(depth + 1)
     @add_object(row, 0, members, depth + 1, write)
     if @unwritten.size >= piece_bytes {
-      write(@unwritten)
+      _ = send(@unwritten, write)
       @unwritten.clear()
     }
   }
@@ -41,6 +64,8 @@ fn Stitcher.add_list(
 }
 
 fn Stitcher.start_line(edit self, depth: Int) {
+  claim @unwritten == old @unwritten + new_line(depth)
+
   @unwritten.add("\n")
   for _ in 0..depth { @unwritten.add("  ") }
 }
@@ -53,10 +78,21 @@ fn Stitcher.add_object(
   depth: Int,
   write: fn([u8]) fails io.Error,
 ) {
+  claim identical(@fetched(), old @fetched())
+  claim if succeeds {
+    sent() + @unwritten.bytes
+      == old @unwritten.bytes + @fetched().object_json(row, part, members, depth)
+  }
+
   values = row[part] else return @unwritten.add("null")
 
   @unwritten.add(`{`)
   for index, member in members {
+    invariant sent() + @unwritten.bytes
+      == old @unwritten.bytes
+        + `{`.bytes
+        + @fetched().members_json(row, part, members, index, depth)
+
     if index > 0 { @unwritten.add(", ") }
     @unwritten.add("\"{member.name}\": ")  // A name has nothing that JSON would escape.
     match member.origin {
@@ -71,6 +107,7 @@ fn Stitcher.add_object(
 
 fn children(plan: Plan, answers: [Answer], query: Size, row: FlatRow) -> [FlatRow] {
   from answers
+  claim identical(result, Fetched { plan, answers }.children(row, query))
 
   parent = plan.queries[query].parent else panic("only the top level has no parent")
   key = execution.key_in(row, parent) else return []

@@ -52,7 +52,18 @@ pub fn Value.is_before(self, other: Value) -> Bool {
   }
 }
 
+pub spec fn value_json(value: Value) -> [u8] {
+  match value {
+    :null => "null".bytes
+    :bool(flag) => if flag { "true".bytes } else { "false".bytes }
+    :int(number) => signed_decimal(number)
+    :text(text) => json.quoted(text.bytes)
+  }
+}
+
 pub fn Value.add_json(self, edit out: Text) {
+  claim out == old out + value_json(self)
+
   match self {
     :null => out.add("null")
     :bool(flag) => out.add("{flag}")

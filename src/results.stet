@@ -1,0 +1,103 @@
+// What the nested result is, given the rows of the flat queries. Only claims use this.
+import ./batches
+import ./execution { Answer, FlatRow, key_of, value_at }
+import ./plans { Member, Plan }
+import ./values { value_json }
+
+pub spec data Fetched { plan: Plan, answers: List<Answer> }
+
+pub spec fn Fetched.top_rows(self) -> [FlatRow] {
+  @answers.first()?.lists.get(batches.top_key) else []
+}
+
+// The rows that a query has for one parent. The parent's other lists have no say in them.
+pub spec fn Fetched.children(self, row: FlatRow, query: Int) -> [FlatRow] {
+  parent = @plan.queries.get(query)?.parent else return []
+  key = key_of(row, parent) else return []
+  @answers.get(query)?.lists.get(key) else []
+}
+
+pub spec fn Fetched.json(self) -> [u8] { @list_json(@top_rows(), @plan.members, 0) + "\n".bytes }
+
+// A list has one object for each of its rows, on a line of its own.
+pub spec fn Fetched.list_json(self, rows: [FlatRow], members: [Member], depth: Int) -> [u8] {
+  decreases (size_of(members), 4, 0)
+
+  if rows.is_empty() { return "[]".bytes }
+  "[".bytes + @items_json(rows, members, depth + 1) + new_line(depth) + "]".bytes
+}
+
+pub spec fn Fetched.items_json(self, rows: [FlatRow], members: [Member], depth: Int) -> [u8] {
+  decreases (size_of(members), 3, rows.size)
+
+  row = rows.last() else return []
+  item = new_line(depth) + @object_json(row, 0, members, depth)
+  if rows.size == 1 {
+    item
+  } else {
+    @items_json(rows[..rows.size - 1], members, depth) + ",".bytes + item
+  }
+}
+
+pub spec fn new_line(depth: Int) -> [u8] { "\n".bytes + repeated_byte(' ', 2 * depth) }
+
+// An object has each of its members once, whatever the others hold.
+pub spec fn Fetched.object_json(
+  self,
+  row: FlatRow,
+  part: Int,
+  members: [Member],
+  depth: Int,
+) -> [u8] {
+  decreases (size_of(members), 2, 0)
+
+  if row.get(part) is not some(some(_)) { return "null".bytes }
+  `{`.bytes + @members_json(row, part, members, members.size, depth) + "}".bytes
+}
+
+// Just the first `count` of them.
+pub spec fn Fetched.members_json(
+  self,
+  row: FlatRow,
+  part: Int,
+  members: [Member],
+  count: Int,
+  depth: Int,
+) -> [u8] {
+  decreases (size_of(members), 1, max(count, 0))
+
+  member = members.get(count - 1) else return []
+  item = @member_json(row, part, member, depth)
+  if count == 1 {
+    item
+  } else {
+    @members_json(row, part, members, count - 1, depth) + ", ".bytes + item
+  }
+}
+
+spec fn Fetched.member_json(self, row: FlatRow, part: Int, member: Member, depth: Int) -> [u8] {
+  decreases (member_size(member), 0, 0)
+
+  value = match member.origin {
+    :column(column) => value_json(value_at(row, part, column))
+    :joined(child_part, inner) => @object_json(row, child_part, inner, depth)
+    :listed(query, inner) => @list_json(@children(row, query), inner, depth)
+  }
+
+  `"`.bytes + member.name.bytes + `": `.bytes + value
+}
+
+spec fn size_of(members: [Member]) -> Int {
+  claim result >= 0 and every member in members { member_size(member) <= result }
+
+  members.sum(member => member_size(member))
+}
+
+spec fn member_size(member: Member) -> Int {
+  claim result > 0
+
+  match member.origin {
+    :column(_) => 1
+    :joined(_, inner) | :listed(_, inner) => 1 + size_of(inner)
+  }
+}
