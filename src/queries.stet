@@ -5,6 +5,7 @@ import ./execution
 import ./explaining
 import ./plans
 import ./requests
+import ./results { Fetched }
 import ./stitching
 import ./storage/store { Store }
 
@@ -16,10 +17,17 @@ pub fn answer(take database: Store, text: Str, shows_plans: Bool, write: fn([u8]
     }
   }
 
+  // The result is written once, and each list in it has the rows that the request asks for.
+  claim if succeeds { stitching.write_json.calls.size == 1 }
+  claim before stitching.write_json(plan, answers, _) {
+    any requests.parse(_, _) returned asked { Fetched { plan, answers }.satisfies(asked) }
+  }
+
   declared = catalog.schema_of(database)
   request = requests.parse(text, declared)
   plan = plans.flatten(request, declared.tables[request.selection.table].name)
   answers = execution.run(edit database, declared, plan)
+  proof results.answers_satisfy(request, Fetched { plan, answers })
   stitching.write_json(plan, answers, write)
   if shows_plans { write("\n" + explaining.describe(plan, answers, declared)) }
 }

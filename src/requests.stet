@@ -28,6 +28,16 @@ pub spec fn is_selected(chosen: [Row], rows: [Row], selection: Selection) -> Boo
     and any rest: Rest { leaves(matching, chosen, rest, selection.order) }
 }
 
+// No row is made up or repeated, and a list is empty only if it has to be.
+pub proof fn selecting_does_no_harm(chosen: [Row], rows: [Row], selection: Selection) {
+  require is_selected(chosen, rows, selection)
+  claim every row in chosen { chosen.count_of(row) <= rows.count_of(row) }
+  claim chosen.is_empty()
+    == (selection.limit == 0 or not rows.any(row => passes(row, selection.filter)))
+
+  unfold is_selected(chosen, rows, selection)
+}
+
 pub spec data Rest { rows: List<Row> }
 
 // Each matching row is either chosen or among the rest, and none of those is ahead of a chosen one.

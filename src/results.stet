@@ -1,8 +1,12 @@
 // What the nested result is, given the rows of the flat queries. Only claims use this.
 import ./batches
-import ./execution { Answer, FlatRow, key_of, value_at }
-import ./plans { Member, Plan }
-import ./values { value_json }
+import ./execution { Answer, FlatRow, are_answers_to, have_own_parts, key_of, own_parts, value_at }
+import ./plans { Member, Origin, Place, Plan, are_planned, is_plan_for, is_planned }
+import ./requests { Content, Request, is_selected }
+import ./schema { Relation }
+import ./values { Row, value_json }
+
+part proofs/results
 
 pub spec data Fetched { plan: Plan, answers: List<Answer> }
 
@@ -15,6 +19,72 @@ pub spec fn Fetched.children(self, row: FlatRow, query: Int) -> [FlatRow] {
   parent = @plan.queries.get(query)?.parent else return []
   key = key_of(row, parent) else return []
   @answers.get(query)?.lists.get(key) else []
+}
+
+// Every list in the result, at any depth, is what a search for its parent alone would give, among
+// the rows that its flat query read.
+pub spec fn Fetched.satisfies(self, request: Request) -> Bool {
+  @answers.first() is some(top) and @is_list_for(request, @top_rows(), top.seen, @plan.members)
+}
+
+spec fn Fetched.is_list_for(
+  self,
+  request: Request,
+  list: [FlatRow],
+  searched: [Row],
+  members: [Member],
+) -> Bool {
+  decreases (size_of(members), 2)
+
+  is_selected(own_parts(list), searched, request.selection)
+    and have_own_parts(list)
+    and every row in list { @has_fields(request, row, 0, members) }
+}
+
+spec fn Fetched.has_fields(
+  self,
+  request: Request,
+  row: FlatRow,
+  part: Int,
+  members: [Member],
+) -> Bool {
+  decreases (size_of(members), 1)
+
+  members.size == request.fields.size and every i, member in members {
+    member.name == request.fields[i].name
+      and @has_content(request.fields[i].content, row, part, member)
+  }
+}
+
+// This says nothing about which row a single child has, but does cover the lists inside it.
+spec fn Fetched.has_content(
+  self,
+  content: Content,
+  row: FlatRow,
+  part: Int,
+  member: Member,
+) -> Bool {
+  decreases (member_size(member), 0)
+
+  match (content, member.origin) {
+    (:column(asked), :column(given)) => asked == given
+    (:children(relation, request), :joined(child_part, inner)) =>
+      relation.cardinality is :one and @has_fields(request, row, child_part, inner)
+    (:children(relation, request), :listed(query, inner)) => relation.cardinality is :many
+      and @answers.get(query) is some(answer)
+      and @is_list_for(
+        request,
+        @children(row, query),
+        related(answer.seen, relation, row, part),
+        inner,
+      )
+    else => false
+  }
+}
+
+spec fn related(rows: [Row], relation: Relation, parent: FlatRow, part: Int) -> [Row] {
+  key = value_at(parent, part, relation.parent_column)
+  if key is :null { [] } else { rows.filter(row => row.get(relation.child_column) == key) }
 }
 
 pub spec fn Fetched.json(self) -> [u8] { @list_json(@top_rows(), @plan.members, 0) + "\n".bytes }
