@@ -138,8 +138,6 @@ fn add_members(
       }
     }
 
-    prove has_only_grown(earlier, queries)
-    prove is_planned(content, origin, place, queries)
     prove every i in 0..number {
       is_planned(request.fields[i].content, members[i].origin, place, queries)
     } by {

@@ -34,8 +34,6 @@ pub proof fn selecting_does_no_harm(chosen: [Row], rows: [Row], selection: Selec
   claim every row in chosen { chosen.count_of(row) <= rows.count_of(row) }
   claim chosen.is_empty()
     == (selection.limit == 0 or not rows.any(row => passes(row, selection.filter)))
-
-  unfold is_selected(chosen, rows, selection)
 }
 
 pub spec data Rest { rows: List<Row> }

@@ -25,18 +25,13 @@ proof fn first_are_selected(
 
     prove every winner in kept, loser in dropped {
       not requests.is_ahead(loser.row, winner.row, selection.order)
-    } by {
-      requests.sort_keys_follow_the_order(loser.row, winner.row, selection.order)
     }
 
-    permutation_map(kept + dropped, offered, candidate => candidate.row)
-    prove rows_of(kept + dropped) == rows_of(kept) + rows_of(dropped)
     prove requests.leaves(
       rows_of(offered),
       rows_of(kept),
       requests.Rest { rows: rows_of(dropped) },
       selection.order,
     )
-    unfold is_selected(rows_of(kept), children, selection)
   }
 }

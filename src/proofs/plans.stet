@@ -40,6 +40,7 @@ proof fn stay_planned(
   require has_only_grown(earlier, later), are_planned(request, members, place, earlier)
   claim are_planned(request, members, place, later)
 
+  // This is an induction over the request, one field at a time.
   prove every i, field in request.fields {
     is_planned(field.content, members[i].origin, place, later)
   } by {

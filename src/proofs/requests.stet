@@ -11,12 +11,11 @@ pub proof fn sort_keys_follow_the_order(first: Row, second: Row, order: [OrderTe
   prove sort_key_of(second, order) == term_bytes(term, second) + sort_key_of(second, rest)
   if a == b {
     sort_keys_follow_the_order(first, second, rest)
-    less_past(sort_key_of(first, order), sort_key_of(second, order), term_bytes(term, first).size)
     return
   }
 
   values.keys_sort_as_values(a, b)
-  values.keys_sort_as_values(b, a)
+  values.keys_sort_as_values(b, a)  // for a descending term
   if term.direction is :descending { inverting_swaps(key_bytes(b), key_bytes(a)) }
   branch_decides(
     term_bytes(term, first),
@@ -30,26 +29,16 @@ proof fn inverting_swaps(low: [u8], high: [u8]) {
   require branches_below(low, high)
   claim branches_below(inverted(high), inverted(low))
 
-  if low[0] == high[0] {
-    inverting_swaps(low[1..], high[1..])
-    prove inverted(low)[1..] == inverted(low[1..]) and inverted(high)[1..] == inverted(high[1..])
-  }
+  if low[0] == high[0] { inverting_swaps(low[1..], high[1..]) }
 }
 
 proof fn branch_decides(low: [u8], high: [u8], after_low: [u8], after_high: [u8]) {
   require branches_below(low, high)
   claim low + after_low < high + after_high
 
-  if low[0] == high[0] {
-    branch_decides(low[1..], high[1..], after_low, after_high)
-    less_past(low + after_low, high + after_high, 1)
-  }
+  if low[0] == high[0] { branch_decides(low[1..], high[1..], after_low, after_high) }
 }
 
 pub proof fn nothing_is_selected_from_nothing(selection: Selection) {
   claim is_selected([], [], selection)
-
-  prove leaves([], [], Rest { rows: [] }, selection.order)
-
-  unfold is_selected([], [], selection)
 }

@@ -5,9 +5,6 @@ pub proof fn answers_satisfy(request: Request, fetched: Fetched) {
   require is_plan_for(request, fetched.plan), are_answers_to(fetched.plan.queries, fetched.answers)
   claim fetched.satisfies(request)
 
-  seen = fetched.answers[0].seen
-  prove execution.is_answer_to(fetched.plan.queries[0], fetched.answers[0])
-  prove batches.children_among(seen, none, batches.top_key) == seen
   prove every row in fetched.top_rows() {
     fetched.has_fields(request, row, 0, fetched.plan.members)
   } by {
@@ -70,24 +67,14 @@ proof fn content_is_right(
   }
 
   :listed(query, inner) = member.origin else return
-  answer = fetched.answers[query]
   list = fetched.children(row, query)
-  searched = related(answer.seen, relation, row, place.part)
   own_key = value_at(row, place.part, relation.parent_column)
   if own_key is :null {
-    prove list.is_empty()
     requests.nothing_is_selected_from_nothing(request.selection)
-    prove fetched.is_list_for(request, list, searched, inner)
     return
   }
 
-  prove execution.is_answer_to(fetched.plan.queries[query], answer)
-  prove answer.lists.has(own_key)
-  prove identical(list, answer.lists[own_key])
-  prove searched == batches.children_among(answer.seen, relation.child_column, own_key)
   prove every child in list { fetched.has_fields(request, child, 0, inner) } by {
     fields_are_right(fetched, request, inner, Place { query, part: 0 }, own_key, child)
   }
-
-  prove fetched.is_list_for(request, list, searched, inner)
 }

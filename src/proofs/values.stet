@@ -15,8 +15,9 @@ pub proof fn keys_sort_as_values(first: Value, second: Value) {
     big_endian_order(int_bytes(a), int_bytes(b))
     equal_sizes_branch(int_bytes(a), int_bytes(b))
   } else if (first, second) is (:text(a), :text(b)) {
+    // Adding 1 to each byte keeps the order, as it wraps in neither text.
     utf8_has_no_255(a.bytes)
-    utf8_has_no_255(b.bytes)
+    utf8_has_no_255(b.bytes)  // likewise
     texts_branch(a.bytes, b.bytes)
   }
 }
@@ -30,20 +31,12 @@ proof fn equal_sizes_branch(low: [u8], high: [u8]) {
   require low.size == high.size, low < high
   claim branches_below(low, high)
 
-  if low[0] == high[0] {
-    less_past(low, high, 1)
-    equal_sizes_branch(low[1..], high[1..])
-  }
+  if low[0] == high[0] { equal_sizes_branch(low[1..], high[1..]) }
 }
 
 proof fn texts_branch(low: [u8], high: [u8]) {
   require low < high, every byte in low { byte < 255 }, every byte in high { byte < 255 }
   claim branches_below(text_bytes(low), text_bytes(high))
 
-  if not low.is_empty() and low[0] == high[0] {
-    less_past(low, high, 1)
-    texts_branch(low[1..], high[1..])
-    prove text_bytes(low)[1..] == text_bytes(low[1..])
-    prove text_bytes(high)[1..] == text_bytes(high[1..])
-  }
+  if not low.is_empty() and low[0] == high[0] { texts_branch(low[1..], high[1..]) }
 }
