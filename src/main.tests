@@ -144,10 +144,13 @@ fn blog_schema_with(old_text: Str, new_text: Str) -> Text {
   blog_schema.utf8_lossy().replace(old_text, new_text)
 }
 
-test "a new schema can add a table, but can't change a column" with scenarios {
+test "a new schema can add a table, but can't change a column or a key" with scenarios {
   with_blog(() => {
     expect run_command("define db -", input: blog_schema_with("name: text", "name: int"))
       == failure(1, "the columns and key of authors can't be changed")
+    rekeyed = blog_schema_with("key id: int\n  post_id: int", "id: int\n  key post_id: int")
+    expect run_command("define db -", input: rekeyed)
+      == failure(1, "the columns and key of comments can't be changed")
     expect run_command("define db -", input: concat([`table tags { key id: int }`, blog_schema]))
       == CommandResult {}
     expect answer_to("tags") == "[]"

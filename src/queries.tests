@@ -5,6 +5,7 @@ import random { Rng }
 import system { FakeDisk }
 import ./batches { Batch }
 import ./changes
+import ./costs
 import ./reading
 import ./routes
 import ./values { Kind, Value }
@@ -324,7 +325,7 @@ fn check_routes(seed: u64, scale: Scale, key_kind: Kind) {
 
   var database = store.open("db")
   declared = catalog.schema_of(database)
-  layout = world.layouts[0]
+  (source, layout) = (declared.tables[0], world.layouts[0])
 
   for _ in 0..60 {
     ask = world.random_ask(edit rng, 0)
@@ -343,10 +344,13 @@ fn check_routes(seed: u64, scale: Scale, key_kind: Kind) {
       ask.chosen(related).map(record => layout.map(each => world.value(each, record[Int(each)])))
     })
 
-    for route in routes.all(declared.tables[0], selection, parent_column) {
+    choices = routes.all(source, selection, parent_column)
+    for estimate in costs.rank(edit database, source, choices, selection, keys) {
       empty = Batch.new(selection, parent_column, keys)
-      batch = reading.read_rows(edit database, declared.tables[0], route, keys, empty)
+      batch = reading.read_rows(edit database, source, estimate.route, keys, empty)
         else panic("it may read any number of rows")
+      if estimate.max_cost is some(most) { expect batch.row_count * estimate.row_cost <= most }
+
       lists = batch.finish()
       expect keys.map(key => lists[key].map(kept => kept.row)) == expected
     }

@@ -34,3 +34,11 @@ test "a seek for each parent takes the tightest bounds" {
     high: key_after(Value.int(7).key() + Value.text("y").key()),
   }
 }
+
+// Otherwise a limit wouldn't bound what the seek reads, as the planner takes it to.
+test "a seek with only an upper bound skips the nulls" {
+  routes = all(blog().tables[1], blog_request("posts(where author_id < 5)").selection, none)
+  [route] = routes.filter(each => each.is_seek()) else panic("there's one seek")
+  expect route.range([:null], 0)
+    == KeyRange { low: key_after(Value.null.key()), high: Value.int(5).key() }
+}

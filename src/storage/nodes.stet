@@ -123,6 +123,8 @@ pub fn NodeFile.flush(edit self) {
 
 // Makes every node that has been appended durable.
 pub fn NodeFile.sync(edit self) {
+  claim if succeeds { @unwritten.is_empty() }
+
   @flush()
   @file.sync()
 }
