@@ -35,6 +35,7 @@ SPEC.md is a brief, so these were decided here.
 - A new schema can't drop a table, or change its columns or key.
 - A column can't be named `not`.
 - Requests and filters can each nest 500 deep, and a limit can be from 0 to 2^56.
+- In a plan, `read N rows` counts the route that was chosen. One that was given up has its own count.
 - A write that fails on a disk error may still have happened, whole. Running it again is safe.
 - A write that's saved, but can't then reclaim unused space, warns and exits with 0.
 - Damage is reported when it's read, so a query that doesn't reach it still succeeds.

@@ -17,7 +17,8 @@ Build it with `stet build -o nest`. Then:
     }'
 
 That prints [the result](examples/latest.json), and then [its three flat plans](examples/latest.plans).
-Each plan shows the seek or scan that was chosen, those that were rejected, and the rows that it read.
+Each plan shows the seek or scan that was chosen and the rows that it read, along with those that were
+rejected or given up.
 
 | Command | What it does |
 |-|-|
@@ -61,29 +62,55 @@ stand alone. Values are written as in JSON.
 - **Planning.** src/plans.stet flattens the request. For each flat query, src/routes.stet lists the
   seeks and scans that could serve it, and src/costs.stet picks one by counting the entries in their
   ranges. An index on the parent's key and then the order lets each parent's seek stop at the limit.
+  How rare a filter is can only be guessed, so the first choice may be wrong. If it overruns its
+  estimate by what the safest route can cost, it's given up, and the query starts again on that one.
 - **Storage.** src/storage has copy-on-write B+ trees with checksums. A transaction appends nodes,
   syncs them, and then replaces a small head file. Writers take turns, and a query reads one snapshot
   without waiting.
 - **Size.** A write holds its changes in memory, and a query its flat rows. Loading 3 million rows
   (350 MB of JSON) took 4 s and 1.3 GB. On those, 10 authors with 3 posts each and their comments took
-  3 ms, and the request above took 2 s for all 50,000 authors.
+  3 ms, and the request above took 2 s for all 50,000 authors. On 2 million comments, a filter that
+  none passes, with an index's order and a limit, took 0.7 s, where a scan alone takes 0.3 s.
 
 ## What's proved
-- A request that succeeds runs exactly one flat query for each list in it, whatever the data.
-- A flat query returns a list for every parent key that it's given, and none is over the limit.
-- Of the rows that a batch is handed and its filter accepts, each parent gets just its own, and keeps
-  those with the lowest sort keys, in order, up to the whole limit. That a flat query hands its batch
-  the right rows, and returns what the batch kept, is only tested.
-- Joining single children never drops, repeats or reorders a row.
+These start from the parsed schema and request, and are about commands that succeed.
+
+- **The number of queries.** A request runs exactly one flat query for each list in it, whatever the
+  data. One that gives up on a route and takes another still counts as one.
+- **The lists in the result.** At every depth, a list is what a search for its parent alone would give,
+  among the rows that its flat query read: the parent's own children that pass the filter, in the
+  order asked for, up to the whole limit. So a limit applies to each parent, a childless parent has
+  `[]`, and no sibling list or single child repeats or drops a row.
+- **The text.** The pieces that the stitcher makes add up to JSON with exactly those lists, with one
+  object for each row, and each field once. src/results.stet states both of these.
+- **Reading.** A flat query is given no parent's key twice. It reads as many ranges as its route has,
+  each to its end or to an early stop that the route allows, and considers each row that it fetches
+  once. None is carried over from a route that it gave up.
+
+That's where the proofs about queries stop. They don't say that the ranges have the right rows, that
+an early stop is safe, which row a single child is, or that the pieces reach standard output.
+
+Of storage, only the order and the places of some steps are proved, and not what a crash leaves:
+
 - A commit replaces the head only after syncing the file of nodes, and a write succeeds only after that.
+- A transaction's nodes start on a new page, past all that has been committed, and none is written
+  before that place.
+- A command removes no file before it has committed, and clears away other files of nodes only after
+  committing a head that names its own.
 
 ## What's only tested
-- That the whole result is right. This covers parsing, what filters and sort keys mean, collecting the
-  parents' keys, finding single children, and stitching, including of sibling lists. Random schemas,
-  rows and requests are compared with a model that searches once for each parent.
-- That every seek and scan finds all the rows that it should, and that the cheaper one is chosen.
+- That the whole result is right for what was written, whatever the indexes. This covers parsing,
+  breaking ties by the key, finding single children, printing, and that every seek and scan finds all
+  the rows that it should. Random schemas, rows and requests are compared with a model that searches
+  once for each parent. The keys are of each type and in any column, the ints include the least and
+  the greatest, and the tables have up to hundreds of rows. A script tries a few requests on 610,000.
+- That the planner seeks for a few rows and scans for many, and that it gives up on a wrong guess, as
+  when few rows pass a filter or one parent has most of the children. These are chosen examples, and
+  the route that it takes isn't always the cheapest.
 - That the trees and indexes hold what was written.
-- That a kill, a power cut or a failing disk leaves the old state or the new, and that commands can
-  run at the same time.
+- That a kill, a power cut or a failing disk leaves the old state or the new, even if the power fails
+  in the command after one that was killed, and that commands can run at the same time.
+- That a flipped bit, a stretch of zeros or a short file gives an error or the right answer.
 
-The checksums of the head and of each node are checked at run time, as they're read.
+## What's checked at run time
+The checksums of the head and of each node are checked as they're read.

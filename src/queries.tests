@@ -28,7 +28,7 @@ type Record = List<Cell>
 const words: List<Text> = ["", "a", "a b", "ab", "é"]
 const numbers: List<Int> = [Int.min_value(), -1, 0, 1, Int.max_value()]
 
-// A large table takes several levels of nodes, and has more parents than the planner measures.
+// A large table takes several nodes, and has more parents than the planner measures.
 table Scale | key_count: Size | depth: Int {
   small     | 40              | 2
   large     | 700             | 1
