@@ -178,3 +178,17 @@ test "a missing file of nodes is damage" {
   expect open("db") fails Damaged { .. }
   expect set_both("b") fails Damaged { .. }
 }
+
+test "a transaction stays with its folder when another store takes the folder's name" {
+  set_both("backup")
+  io.rename("db", "backup")
+  set_both("a")
+  update("db", (edit store) => {
+    io.rename("db", "old")
+    io.rename("backup", "db")
+    store.apply("left", [Edit { key: [1], value: copy "b".bytes }])
+  })
+
+  var moved = open("old")
+  expect both() == ["backup", "backup"] and both_in(edit moved) == ["b", "a"]
+}
