@@ -1,6 +1,8 @@
 // These tests run the real main on a simulated machine.
+import io
 import json
 import shlex
+import sim
 import server/scenarios {
   CommandResult, check_all_or_nothing, check_concurrent, read_file_bytes, run_command, write_file,
 }
@@ -138,6 +140,47 @@ test "a query beside a writer sees the state before it or after it" with scenari
   writer = each(Writer.all).arguments
   (first, second) = each((read_all, writer), (writer, read_all))
   with_blog(() => check_concurrent(first, second, reads: [read_all]))
+}
+
+// What `read_all` prints for the databases in two folders.
+fn contents_of(first: Str, second: Str) -> List<CommandResult> {
+  [first, second].map(folder => run_command(read_all.replace("db", folder)))
+}
+
+fn swap_names() {
+  io.rename("db", "between")
+  io.rename("other", "db")
+  io.rename("between", "other")
+}
+
+test "if two databases swap names during a command, it acts on just one of them" with scenarios {
+  command = each(Writer.move_comment.arguments, Writer.compact.arguments, read_all)
+  operation = each(1..=60)
+  with_blog(() => {
+    // Each database has a twin, which the command runs on undisturbed.
+    for folder in ["twin", "other", "other_twin"] {
+      expect run_command("define {folder} schema") == CommandResult {}
+      expect run_command("write {folder} rows") == CommandResult {}
+    }
+
+    for folder in ["other", "other_twin"] {
+      expect run_command("write {folder} rename") == CommandResult {}
+      expect run_command("compact {folder}") == CommandResult {}
+    }
+
+    before = contents_of("db", "other")
+    results = ["twin", "other_twin"].map(folder => run_command(command.replace("db", folder)))
+    after = contents_of("twin", "other_twin")
+
+    (result, swapped) =
+      sim.pause_at_file_operation(operation, 1m, () => run_command(command), _ => swap_names())
+    if swapped is not none { swap_names() }
+    if operation == 60 { expect swapped is none }  // So no operation was left out.
+
+    found = contents_of("db", "other")
+    expect (result == results[0] and found == [after[0], before[1]])
+      or (result == results[1] and found == [before[0], after[1]])
+  })
 }
 
 fn blog_schema_with(old_text: Str, new_text: Str) -> Text {
