@@ -9,12 +9,26 @@ import ./queries
 import ./storage/nodes
 import ./storage/store
 
+// A database's files are changed only through its open folder, and only in these ways.
+claim never uses files except [
+  files.read,
+  io.make_folders,
+  io.Folder.open_to_edit,
+  io.Folder.lock,
+  io.Folder.open_to_write,
+  io.Folder.save,
+  io.Folder.remove,
+  io.File.write_at,
+  io.File.resize,
+  io.File.sync,
+]
+
 // Nothing replaces a database's head but a commit.
-claim never uses io.save except [store.Store.commit]
+claim never uses io.Folder.save except [store.Store.commit]
 
 // Nothing writes to a file of nodes but a flush, and no file is removed before there's a commit.
 claim never uses io.File.write_at except [nodes.NodeFile.flush]
-claim before io.remove(_, _) { store.Store.commit returned _ }
+claim before io.Folder.remove(_, _, _) { store.Store.commit returned _ }
 
 // Keeps tables in a folder, and fetches nested records from them in a few flat queries.
 // A SCHEMA, CHANGES or REQUEST of - is read from standard input.

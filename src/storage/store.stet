@@ -4,9 +4,12 @@
 // A transaction appends nodes, syncs them, and then replaces the head. Until then nothing leads to
 // its nodes, so a crash leaves nothing to repair, and readers need no lock. Once most of the file
 // is nodes that have been replaced, the trees are copied to `nodes-N+1`.
+//
+// The folder is opened once, and every file is reached through it. By path, a command could start
+// in one store and end in another that had taken its name.
 import bytes { Bytes }
 import crc
-import io
+import io { Folder }
 import ./building { Builder, Edit }
 import ./nodes { Damaged, NodeFile }
 import ./trees { Tree }
@@ -29,8 +32,8 @@ data Head {
 
 Head is Bytes { is_saved = true }
 
-fn read_head(folder: Path) -> Head? {
-  stored = io.read("{folder}/head") catch io.Error { reason: :missing, .. } { return none }
+fn read_head(folder: Folder) -> Head? {
+  stored = folder.read("head") catch io.Error { reason: :missing, .. } { return none }
   if stored.size < 4 or stored.le32(0) != crc.crc32c(0, stored[4..]) {
     fail Damaged { problem: "the head fails its checksum" }
   }
@@ -38,7 +41,7 @@ fn read_head(folder: Path) -> Head? {
   bytes.try_decode<Head>(stored[4..]) else fail Damaged { problem: "the head can't be decoded" }
 }
 
-fn nodes_path(folder: Path, file_number: Size) -> Path { "{folder}/nodes-{file_number}" }
+fn nodes_name(file_number: Size) -> Text { "nodes-{file_number}" }
 
 fn is_nodes_name(name: Str) -> Bool { name.strip_prefix("nodes-")?.to_u64() is not none }
 
@@ -46,14 +49,15 @@ fn is_nodes_name(name: Str) -> Bool { name.strip_prefix("nodes-")?.to_u64() is n
 pub type Store { head: Head, pub file: NodeFile }
 
 // Opens the latest commit, to read it.
-pub fn open(folder: Path) -> Store {
+pub fn open(path: Path) -> Store {
+  folder = Folder.open_to_read(path) catch io.Error { reason: :missing, .. } { fail Missing {} }
   var missing_number: Size? = none
   loop {
     head = read_head(folder) else fail Missing {}
     if head.file_number == missing_number { fail lost_nodes(head) }
 
     // A compaction may have removed the file since the head was read, and then there's a new head.
-    file = io.open(nodes_path(folder, head.file_number)) catch io.Error { reason: :missing, .. } {
+    file = folder.open(nodes_name(head.file_number)) catch io.Error { reason: :missing, .. } {
       missing_number = head.file_number
       continue
     }
@@ -83,12 +87,13 @@ pub fn Store.apply(edit self, name: Str, take edits: List<Edit>) {
 
 // Runs a transaction, while other writers wait. Nothing is changed if `change` fails. The one that
 // creates a store should only set the catalog, since nodes with no head are taken for damage.
-pub fn update<E>(folder: Path, may_create: Bool = false, change: fn(edit Store) fails E) {
+pub fn update<E>(path: Path, may_create: Bool = false, change: fn(edit Store) fails E) {
   claim if succeeds { Store.commit returned _ }
   claim before Store.remove_other_files(store, _) { is_committed(store) }
 
-  if may_create { io.make_folders(folder) }
-  _lock = lock(folder)
+  if may_create { io.make_folders(path) }
+  folder = folder_to_edit(path)
+  _lock = folder.lock()
 
   var store = open_to_write(folder, may_create)
   change(edit store)
@@ -101,10 +106,11 @@ pub fn update<E>(folder: Path, may_create: Bool = false, change: fn(edit Store) 
 }
 
 // Reclaims the space of every node that has been replaced.
-pub fn compact(folder: Path) {
+pub fn compact(path: Path) {
   claim before Store.remove_other_files(store, _) { is_committed(store) }
 
-  _lock = lock(folder)
+  folder = folder_to_edit(path)
+  _lock = folder.lock()
   var store = open_to_write(folder, may_create: false)
 
   // A crashed writer's head may not be durable yet, and the head before it may need another file.
@@ -118,19 +124,19 @@ spec fn is_committed(store: Store) -> Bool {
     and committed.head.file_number == store.head.file_number
 }
 
-fn lock(folder: Path) -> io.Lock {
-  io.lock("{folder}/") catch io.Error { reason: :missing, .. } { fail Missing {} }
+fn folder_to_edit(path: Path) -> Folder {
+  Folder.open_to_edit(path) catch io.Error { reason: :missing, .. } { fail Missing {} }
 }
 
-fn open_to_write(folder: Path, may_create: Bool) -> Store {
+fn open_to_write(folder: Folder, may_create: Bool) -> Store {
   // The transaction's nodes start on a page that's past all that has been committed.
   claim if succeeds {
     result.file.start % page_bytes == 0 and result.file.start >= result.head.end
   }
 
   head = read_head(folder) else return start_store(folder, may_create)
-  file = io.open_to_write(
-    nodes_path(folder, head.file_number),
+  file = folder.open_to_write(
+    nodes_name(head.file_number),
     create: false,
   ) catch io.Error { reason: :missing, .. } {
     fail lost_nodes(head)
@@ -143,30 +149,30 @@ fn open_to_write(folder: Path, may_create: Bool) -> Store {
   Store { file: NodeFile.new(file, head.end.round_up(page_bytes)), head }
 }
 
-fn start_store(folder: Path, may_create: Bool) -> Store {
+fn start_store(folder: Folder, may_create: Bool) -> Store {
   // Starting afresh would overwrite data that a backup of the head could still reach.
-  if io.list(folder).any(entry => is_nodes_name(entry.name) and entry.stat.size > 0) {
+  if folder.list().any(entry => is_nodes_name(entry.name) and entry.stat.size > 0) {
     fail Damaged { problem: "the head is missing" }
   }
 
   if not may_create { fail Missing {} }
 
-  Store { head: Head {}, file: NodeFile.new(io.open_to_write(nodes_path(folder, 1)), 0) }
+  Store { head: Head {}, file: NodeFile.new(folder.open_to_write(nodes_name(1)), 0) }
 }
 
-fn Store.commit(edit self, folder: Path) {
+fn Store.commit(edit self, folder: Folder) {
   // The head is replaced only after the nodes have been synced, and none is written after that.
-  claim before io.save(_, _, durable) { durable and io.File.sync returned _ }
+  claim before Folder.save(_, _, _, _, durable) { durable and io.File.sync returned _ }
   claim before io.File.write_at(_, _, _) { io.File.sync never called }
-  claim if succeeds { io.save returned _ }
+  claim if succeeds { Folder.save returned _ }
 
   @file.sync()
   @head.end = @file.size()
   encoded = bytes.encode(@head)
-  io.save("{folder}/head", concat([crc.crc32c(0, encoded).le_bytes(), encoded]))
+  folder.save("head", concat([crc.crc32c(0, encoded).le_bytes(), encoded]))
 }
 
-fn Store.tidy(edit self, folder: Path) {
+fn Store.tidy(edit self, folder: Folder) {
   live_bytes = @head.trees.values().sum(tree => tree.bytes())
   if @head.end - live_bytes > max(live_bytes, min_waste_bytes) {
     @move_to_next_file(folder)
@@ -175,16 +181,16 @@ fn Store.tidy(edit self, folder: Path) {
   }
 }
 
-fn Store.move_to_next_file(edit self, folder: Path) {
+fn Store.move_to_next_file(edit self, folder: Folder) {
   @remove_other_files(folder)
-  path = nodes_path(folder, @head.file_number + 1)
+  name = nodes_name(@head.file_number + 1)
   var next = Store {
     head: Head { ..copy @head, file_number: @head.file_number + 1 },
-    file: NodeFile.new(io.open_to_write(path), 0),
+    file: NodeFile.new(folder.open_to_write(name), 0),
   }
 
   next.copy_trees_from(edit @file) catch e {
-    io.remove(path)  // The disk may be full, and half a copy would keep it so.
+    folder.remove(name)  // The disk may be full, and half a copy would keep it so.
     fail e
   }
 
@@ -204,8 +210,8 @@ fn Store.copy_trees_from(edit self, edit old_file: NodeFile) {
 }
 
 // Removes what a compaction has left behind. This store's head has to be durable.
-fn Store.remove_other_files(self, folder: Path) {
-  for name in io.list_names(folder) {
-    if is_nodes_name(name) and name != "nodes-{@head.file_number}" { io.remove("{folder}/{name}") }
+fn Store.remove_other_files(self, folder: Folder) {
+  for name in folder.list_names() {
+    if is_nodes_name(name) and name != nodes_name(@head.file_number) { folder.remove(name) }
   }
 }
