@@ -1,3 +1,4 @@
+import file_details
 import system { FakeDisk }
 
 with Fs, Disk, FileInfo, FileControl = FakeDisk.new()
@@ -191,4 +192,20 @@ test "a transaction stays with its folder when another store takes the folder's 
 
   var moved = open("old")
   expect both() == ["backup", "backup"] and both_in(edit moved) == ["b", "a"]
+}
+
+// Does what `cp -al` does.
+fn copy_by_links(from: Path, to: Path) {
+  io.make_folders(to)
+  for name in io.list_names(from) { file_details.make_hard_link("{from}/{name}", "{to}/{name}") }
+}
+
+test "a write to a copy that's made of hard links leaves the original's commits alone" {
+  set_both("a")
+  copy_by_links("db", "copy")
+  set_both("b")
+  update("copy", (edit store) => store.apply("left", [Edit { key: [1], value: copy "c".bytes }]))
+
+  var copied = open("copy")
+  expect both() == ["b", "b"] and both_in(edit copied) == ["c", "a"]
 }
