@@ -1,4 +1,5 @@
 // These tests run the real main on a simulated machine.
+import file_details
 import io
 import json
 import shlex
@@ -140,6 +141,18 @@ test "a query beside a writer sees the state before it or after it" with scenari
   writer = each(Writer.all).arguments
   (first, second) = each((read_all, writer), (writer, read_all))
   with_blog(() => check_concurrent(first, second, reads: [read_all]))
+}
+
+test "writers take turns even in two databases that share files by hard links" with scenarios {
+  (first, second) = (each(Writer.move_comment, :compact), each(Writer.rename_author, :compact))
+  with_blog(() => {
+    io.make_folders("copy")
+    for name in ["head", "nodes-1"] { file_details.make_hard_link("db/{name}", "copy/{name}") }
+    check_concurrent(first.arguments, second.arguments.replace("db", "copy"), reads: [
+      read_all,
+      read_all.replace("db", "copy"),
+    ])
+  })
 }
 
 // What `read_all` prints for the databases in two folders.

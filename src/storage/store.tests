@@ -209,3 +209,45 @@ test "a write to a copy that's made of hard links leaves the original's commits 
   var copied = open("copy")
   expect both() == ["b", "b"] and both_in(edit copied) == ["c", "a"]
 }
+
+type Action = commit | abandon | compact | replace_with_links_to_other
+data Step { is_on_first: Bool, action: Action }
+type Steps = List<Step> where it.size <= 12
+
+fn write_both(folder: Path, value: Str, commits: Bool) {
+  update(folder, (edit store) => {
+    for name in ["left", "right"] {
+      store.apply(name, [Edit { key: [1], value: copy value.bytes }])
+    }
+
+    if not commits { fail Refused {} }
+  }) catch Refused(_) {}
+}
+
+test "stores that share files each keep their own last commit" (steps: Steps) {
+  set_both("start")
+  copy_by_links("db", "copy")
+  folders: List<Path> = ["db", "copy"]
+  var expected: List<Text> = ["start", "start"]
+  for number, Step { is_on_first, action } in steps {
+    (own, other) = if is_on_first { (0, 1) } else { (1, 0) }
+    match action {
+      :commit => {
+        write_both(folders[own], "{number}", commits: true)
+        expected[own] = "{number}"
+      }
+      :abandon => write_both(folders[own], "{number}", commits: false)
+      :compact => compact(folders[own])
+      :replace_with_links_to_other => {
+        io.remove_tree(folders[own])
+        copy_by_links(folders[other], folders[own])
+        expected[own] = expected[other]
+      }
+    }
+
+    for i, folder in folders {
+      var store = open(folder)
+      expect both_in(edit store) == [expected[i], expected[i]]
+    }
+  }
+}
