@@ -40,3 +40,4 @@ SPEC.md is a brief, so these were decided here.
 - A write that's saved, but can't then reclaim unused space, warns and exits with 0.
 - Damage is reported when it's read, so a query that doesn't reach it still succeeds.
 - A command stays with the database that it opened, even if another takes the folder's name meanwhile.
+- A copy that's made of hard links, as by `cp -al`, is a database of its own, and can be written to.

@@ -18,6 +18,7 @@ claim never uses files except [
   io.Folder.open_to_write,
   io.Folder.save,
   io.Folder.remove,
+  io.File.lock,
   io.File.write_at,
   io.File.resize,
   io.File.sync,

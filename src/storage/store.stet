@@ -9,6 +9,7 @@
 // in one store and end in another that had taken its name.
 import bytes { Bytes }
 import crc
+import file_details
 import io { Folder }
 import ./building { Builder, Edit }
 import ./nodes { Damaged, NodeFile }
@@ -25,7 +26,7 @@ pub data Missing {}
 
 data Head {
   file_number: Size = 1,
-  end: Size = 0,  // any bytes past this are from a transaction that didn't commit
+  end: Size = 0,  // no bytes past this are part of this store
   catalog: Text = "",
   trees: Map<Text, Tree> = Map(),
 }
@@ -142,11 +143,15 @@ fn open_to_write(folder: Folder, may_create: Bool) -> Store {
     fail lost_nodes(head)
   }
 
+  // A copy that's made of hard links shares this file, but has a head and a folder of its own. So
+  // its writers have to wait too, and what's past this head's end may be its commits.
+  file.lock()
   size = file.size()
   if size < head.end { fail Damaged { problem: "{file.name} is cut short" } }
-  if size > head.end { file.resize(head.end) }
+  end = if file_details.metadata_of(file).links > 1 { size } else { head.end }
+  if size > end { file.resize(end) }
 
-  Store { file: NodeFile.new(file, head.end.round_up(page_bytes)), head }
+  Store { file: NodeFile.new(file, end.round_up(page_bytes)), head }
 }
 
 fn start_store(folder: Folder, may_create: Bool) -> Store {

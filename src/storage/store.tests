@@ -251,3 +251,11 @@ test "stores that share files each keep their own last commit" (steps: Steps) {
     }
   }
 }
+
+test "a file that isn't shared gets back the space of a transaction that failed" {
+  set_both("a")
+  size_before = Fs.files["db/nodes-1"].size
+  write_both("db", "b", commits: false)
+  update("db", _ => {})
+  expect Fs.files["db/nodes-1"].size == size_before
+}
