@@ -75,6 +75,30 @@ test "a bad change is reported with its line" with scenarios {
   })
 }
 
+test "half a surrogate pair is refused, and a whole one is its character" with scenarios {
+  half = each(`\ud83d`, `\ude00`, `\ude00\ud83d`)
+  with_files(() => {
+    expect run_command("define db -", input: `table tags { key name: text }`) == CommandResult {}
+    for name in [`\ufffd`, `\ud83d\ude00`, `\\ud83d`] {
+      put = `{"put": "tags", "row": {"name": "` + name + `"}}`
+      expect run_command("write db -", input: put) == CommandResult {}
+    }
+
+    for change in [
+      `{"put": "tags", "row": {"name": "` + half + `"}}`,
+      `{"delete": "tags", "key": "` + half + `"}`,
+    ] {
+      expect run_command("write db -", input: change)
+        == failure(1, "line 1: has half of a surrogate pair, which isn't a character")
+    }
+
+    expect run_command("query db -", input: `tags(where name = "` + half + `")`)
+      == failure(1, "line 1, column 19: expected a value of type text for name")
+    expect answer_to(`tags(where name in ("\ufffd", "\ud83d\ude00", "\\ud83d"))`)
+      == json.normalize(`[{"name": "\\ud83d"}, {"name": "\ufffd"}, {"name": "😀"}]`)
+  })
+}
+
 test "authors come with their latest posts, and those with their comments" with scenarios {
   with_blog(() => {
     expect run_command("query db -", input: latest_request)
