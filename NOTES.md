@@ -32,6 +32,7 @@ SPEC.md is a brief, so these were decided here.
 - A single child takes an order and a limit too, but only `limit 0` has an effect, and makes it null.
 - If a write changes a key twice, the later change wins. Deleting a key that isn't there succeeds.
 - A put may leave out an optional column, which is then null. An unknown column is refused.
+- A text has to be Unicode, so half of a surrogate pair, such as a lone `\ud83d`, is refused.
 - A new schema can't drop a table, or change its columns or key.
 - A column can't be named `not`.
 - Requests and filters can each nest 500 deep, and a limit can be from 0 to 2^56.

@@ -27,6 +27,15 @@ fn parse(input: [u8], declared: Schema) -> List<Map<Value, Row?>> {
   for line in input.split('\n') {
     line_number += 1
     if line.trim().is_empty() { continue }
+
+    // It would be read as U+FFFD, so different keys would become one.
+    if json.has_lone_surrogate(line) {
+      fail BadChange {
+        line_number,
+        problem: "has half of a surrogate pair, which isn't a character",
+      }
+    }
+
     add_change(edit changes, json.parse(line).root(), declared) catch e {
       fail BadChange {
         line_number,

@@ -151,7 +151,7 @@ fn read_value(edit input: Scanner, column: Column) -> Value {
   )
 }
 
-// Reads a text that's quoted as in JSON.
+// Reads a text that's quoted as in JSON. Half of a surrogate pair isn't one.
 fn eat_quoted(edit input: Scanner) -> Text? {
   start = input.offset()
   if not input.eat(`"`) { return none }
@@ -160,7 +160,8 @@ fn eat_quoted(edit input: Scanner) -> Text? {
     _ = try input.next()
   }
 
-  json.unquote(input.text_since(start))
+  quoted = input.text_since(start)
+  if json.has_lone_surrogate(quoted) { none } else { json.unquote(quoted) }
 }
 
 // Writes the filter so that `read` would give it back.
