@@ -69,14 +69,14 @@ pub type NodeFile {
   claim @start + @unwritten.size <= @end
   claim every method { @start == old @start }
 
-pub fn NodeFile.new(take file: io.File, end: Size) -> NodeFile {
+pub fn NodeFile.new(take file: io.File, end: Size, max_cached: Size = cache_bytes) -> NodeFile {
   claim result.start == end
 
   NodeFile {
     file,
     start: proof_only(end),
     end,
-    cache: lru.Lru.new(max_entries: cache_bytes, max_weight: cache_bytes),
+    cache: lru.Lru.new(max_entries: cache_bytes, max_weight: max_cached),
   }
 }
 
