@@ -14,9 +14,6 @@ import ./values { Row, Value }
 // A row of a query's own table, and then one for each of its joins, or none if that found nothing.
 pub type FlatRow = List<Frozen<Row>?>
 
-// What a join has found for each key that it has sought.
-type Found = Map<Value, Frozen<Row>?>
-
 // What a flat query returned, and how.
 pub data Answer {
   lists: Map<Value, List<FlatRow>>,  // one for each parent key that it was given
@@ -47,7 +44,7 @@ pub fn run(edit database: Store, declared: Schema, plan: Plan) -> List<Answer> {
     invariant are_answers_to(plan.queries[..number], answers)
 
     keys: List<Value> = if query.parent is some(parent) {
-      parent_keys(answers[parent.place.query], parent)
+      parent_keys(answers[parent.place.query].lists, parent)
     } else {
       [batches.top_key]
     }
@@ -100,9 +97,10 @@ pub fn key_in(row: FlatRow, parent: Parent) -> Value? {
   if key is :null { none } else { key }
 }
 
-// Parents that have the same key share one list, which is only fetched once.
-fn parent_keys(parents: Answer, parent: Parent) -> List<Value> {
-  claim every _, rows in parents.lists {
+// Parents that have the same key share their children, which are only fetched once. The keys
+// ascend, so that seeking them goes through a tree just once.
+fn parent_keys(parents: Map<Value, List<FlatRow>>, parent: Parent) -> List<Value> {
+  claim every _, rows in parents {
     every row in rows {
       if key_of(row, parent) is some(key) { result.has(key) }
     }
@@ -111,7 +109,7 @@ fn parent_keys(parents: Answer, parent: Parent) -> List<Value> {
   claim has_no_repeats(result)
 
   var keys = List<Value>()
-  for _, rows in parents.lists { keys.append(rows.filter_map(row => key_in(row, parent))) }
+  for _, rows in parents { keys.append(rows.filter_map(row => key_in(row, parent))) }
   keys.sort_with((a, b) => a.is_before(b))
   keys.dedup()
   keys
@@ -177,52 +175,49 @@ fn join_lists(
     }
   }
 
-  var lists = Map<Value, List<FlatRow>>(), found = joins.map(_ => Found())
-  for key, candidates in take kept {
-    lists[key] = join_all(edit database, declared, joins, candidates, edit found)
+  var lists = Map<Value, List<FlatRow>>()
+  for key, candidates in take kept { lists[key] = unjoined(candidates) }
+  for join in joins {
+    found = single_children(edit database, declared, join, parent_keys(lists, join.parent))
+    for _, edit rows in lists { add_children(edit rows, join.parent, found) }
   }
 
   lists
 }
 
-// Adds its single children to each row.
-fn join_all(
-  edit database: Store,
-  declared: Schema,
-  joins: [Join],
-  take candidates: List<Candidate>,
-  edit found: [Found],
-) -> List<FlatRow> {
-  // No row is dropped, repeated or moved.
-  claim if succeeds {
-    own_parts(result) == rows_of(old candidates) and have_own_parts(result)
-  }
+fn unjoined(take candidates: List<Candidate>) -> List<FlatRow> {
+  claim own_parts(result) == rows_of(old candidates) and have_own_parts(result)
 
   var rows = List<FlatRow>()
-  for candidate in take candidates {
-    var row: FlatRow = [Frozen.of(take candidate.row)]
-    for number, join in joins {
-      row.push(join_one(edit database, declared, join, row, edit found[number]))
-    }
-
-    rows.push(row)
-  }
-
+  for candidate in take candidates { rows.push([Frozen.of(take candidate.row)]) }
   rows
 }
 
-// Seeks a row's single child by its key, unless it's among those that were `found` before.
-fn join_one(
+// Returns the child for each of the keys that has one.
+fn single_children(
   edit database: Store,
   declared: Schema,
   join: Join,
-  row: FlatRow,
-  edit found: Found,
-) -> Frozen<Row>? {
-  key = try key_in(row, join.parent)
+  keys: [Value],
+) -> Map<Value, Frozen<Row>> {
   selection = join.source.selection
-  found.get_or_insert_by(key, () => {
-    child = try tables.get(edit database, declared.tables[selection.table], key.key())
-    if selection.limit != 0 and selection.filter.accepts(child) { Frozen.of(child) } else { none }
-  })
+  var found = Map<Value, Frozen<Row>>()
+  for key in keys {
+    child = tables.get(edit database, declared.tables[selection.table], key.key()) else continue
+    if selection.limit != 0 and selection.filter.accepts(child) { found[key] = Frozen.of(child) }
+  }
+
+  found
+}
+
+fn add_children(edit rows: [FlatRow], parent: Parent, found: Map<Value, Frozen<Row>>) {
+  // No row is dropped, repeated or moved.
+  claim if have_own_parts(old rows) {
+    own_parts(rows) == own_parts(old rows) and have_own_parts(rows)
+  }
+
+  for edit row in rows {
+    child: Frozen<Row>? = if key_in(row, parent) is some(key) { found.get(key) } else { none }
+    row.push(child)
+  }
 }

@@ -59,12 +59,18 @@ Node is Bytes { is_saved = true }
 
 pub fn Node.is_leaf(self) -> Bool { @children.is_empty() }
 
+type Visit { offset: Size, node: Frozen<Node> }
+
 pub type NodeFile {
   file: io.File,
   pub readonly start: ProofOnly<Size>,  // where the first new node goes
   pub readonly end: Size,               // where the next node will go
   unwritten: List<u8> = [],             // the bytes just before `end`
   cache: lru.Lru<Int, Frozen<Node>>,
+
+  // The last node that was read at each height, even if it's too large for the cache. So seeking
+  // keys in their order reads no node twice.
+  path: List<Visit?> = [],
 }
   claim @start + @unwritten.size <= @end
   claim every method { @start == old @start }
@@ -82,6 +88,15 @@ pub fn NodeFile.new(take file: io.File, end: Size, max_cached: Size = cache_byte
 
 // A node that was just appended can be read only after `flush`.
 pub fn NodeFile.read(edit self, link: Link) -> Frozen<Node> {
+  @path.grow_to(max(@path.size, link.height + 1), none)
+  if @path[link.height] is some(visit) and visit.offset == link.offset { return visit.node }
+
+  node = @read_through_cache(link)
+  @path[link.height] = Visit { offset: link.offset, node }
+  node
+}
+
+fn NodeFile.read_through_cache(edit self, link: Link) -> Frozen<Node> {
   if @cache.get(link.offset) is some(node) { return node }
 
   stored = @file.read_exact(link.offset, link.size) else fail @damaged(link, "is cut short")
