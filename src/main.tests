@@ -259,6 +259,14 @@ test "each kind of failure has its exit code" with scenarios {
   })
 }
 
+test "a database that has lost its head is damaged, and not absent" with scenarios {
+  with_blog(() => {
+    io.remove("db/head")
+    expect run_command(each("query db authors", "schema db"))
+      == failure(3, "the database is damaged: the head is missing")
+  })
+}
+
 type Harm = flip_a_bit | zero_a_stretch | cut_short
 
 fn Harm.apply(self, edit contents: List<u8>, at: Size) {
