@@ -167,6 +167,27 @@ test "a query beside a writer sees the state before it or after it" with scenari
   with_blog(() => check_concurrent(first, second, reads: [read_all]))
 }
 
+// The query may find no head, and then the nodes of the first write.
+test "a query doesn't take a database that's being created for a damaged one" with scenarios {
+  operation = each(1..=20)
+  with_files(() => {
+    io.make_folders("db")
+    (found, created) = sim.pause_at_file_operation(
+      operation,
+      1m,
+      () => run_command("schema db"),
+      _ => {
+        writers = ["define db schema", "write db rows"].map(command => run_command(command))
+        expect writers == [CommandResult {}, CommandResult {}]
+      },
+    )
+
+    if operation == 20 { expect created is none }  // So no operation was left out.
+    expect found == failure(2, "there's no database in that folder")
+      or found == CommandResult { stdout: blog_schema.utf8_lossy() }
+  })
+}
+
 test "writers take turns even in two databases that share files by hard links" with scenarios {
   (first, second) = (each(Writer.move_comment, :compact), each(Writer.rename_author, :compact))
   with_blog(() => {
@@ -264,6 +285,17 @@ test "a database that has lost its head is damaged, and not absent" with scenari
     io.remove("db/head")
     expect run_command(each("query db authors", "schema db"))
       == failure(3, "the database is damaged: the head is missing")
+  })
+}
+
+test "every command that needs a file reports its loss as damage" with scenarios {
+  (name, is_removed) = (each("head", "nodes-1"), each(true, false))
+  with_blog(() => {
+    if is_removed { io.remove("db/{name}") } else { write_file("db/{name}", "") }
+    for command in [read_all, "write db move", "define db schema", "compact db"] {
+      found = run_command(command)
+      expect found.exit_code == 3 and found.stdout == "" and found.stderr.contains("is damaged")
+    }
   })
 }
 
