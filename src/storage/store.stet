@@ -33,8 +33,20 @@ data Head {
 
 Head is Bytes { is_saved = true }
 
+// Returns none if the folder has no store. Nodes with no head are damage, since starting afresh
+// would overwrite data that a backup of the head could still reach.
 fn read_head(folder: Folder) -> Head? {
-  stored = folder.read("head") catch io.Error { reason: :missing, .. } { return none }
+  stored = folder.read("head") catch io.Error { reason: :missing, .. } {
+    if not folder.list().any(entry => is_nodes_name(entry.name) and entry.stat.size > 0) {
+      return none
+    }
+
+    // A reader holds no lock, so the store may have been created just now.
+    folder.read("head") catch io.Error { reason: :missing, .. } {
+      fail Damaged { problem: "the head is missing" }
+    }
+  }
+
   if stored.size < 4 or stored.le32(0) != crc.crc32c(0, stored[4..]) {
     fail Damaged { problem: "the head fails its checksum" }
   }
@@ -155,11 +167,6 @@ fn open_to_write(folder: Folder, may_create: Bool) -> Store {
 }
 
 fn start_store(folder: Folder, may_create: Bool) -> Store {
-  // Starting afresh would overwrite data that a backup of the head could still reach.
-  if folder.list().any(entry => is_nodes_name(entry.name) and entry.stat.size > 0) {
-    fail Damaged { problem: "the head is missing" }
-  }
-
   if not may_create { fail Missing {} }
 
   Store { head: Head {}, file: NodeFile.new(folder.open_to_write(nodes_name(1)), 0) }
