@@ -13,6 +13,8 @@ SPEC.md is a brief, so these were decided here.
 - **Printing plans.** The plans are printed after the result only with `--plans`, so that the output
   is otherwise plain JSON.
 
+REVIEWS.md has a few more for the owner to decide.
+
 ## Rules that must always hold
 1. The number of flat queries depends only on my request's shape: one for each list in it.
 2. A limit on children applies to each parent separately. Each gets its own first rows, and nobody
@@ -42,3 +44,5 @@ SPEC.md is a brief, so these were decided here.
 - Damage is reported when it's read, so a query that doesn't reach it still succeeds.
 - A command stays with the database that it opened, even if another takes the folder's name meanwhile.
 - A copy that's made of hard links, as by `cp -al`, is a database of its own, and can be written to.
+- DATABASE may be a symbolic link, but its files may not.
+- Names such as `nodes-7` in the folder are the database's, and a write removes those it doesn't use.

@@ -110,7 +110,10 @@ Of storage, only the order and the places of some steps are proved, and not what
 - That the trees and indexes hold what was written.
 - That a kill, a power cut or a failing disk leaves the old state or the new, even if the power fails
   in the command after one that was killed, and that commands can run at the same time.
-- That a flipped bit, a stretch of zeros or a short file gives an error or the right answer.
+- That a flipped bit, a stretch of zeros, or a short or lost file gives an error or the right answer.
+- That no command harms another database, whether that takes its folder's name while it runs, or
+  shares its files by hard links.
+- That a join or a write reads no more than a few scans would, however large the rows are.
 
 ## What's checked at run time
 The checksums of the head and of each node are checked as they're read.

@@ -13,6 +13,8 @@ All of it was through the built program.
   inside another, rows of up to 70 MB, and tables of 1,000 columns.
 
 ### Bugs, worst first
+All five have since been fixed, and have tests.
+
 1. **A write destroys a database that takes its folder's name.** While `nest write live big` runs, do
    `mv live old; mv backup live`, or point a link `live` at another database. Each database should
    stay whole. The write exits with 0, but its rows are in neither, and the restored database has lost
