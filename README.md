@@ -73,30 +73,35 @@ stand alone. Values are written as in JSON.
   none passes, with an index's order and a limit, took 0.7 s, where a scan alone takes 0.3 s.
 
 ## What's proved
+### Queries
 These start from the parsed schema and request, and are about commands that succeed.
 
 - **The number of queries.** A request runs exactly one flat query for each list in it, whatever the
-  data. One that gives up on a route and takes another still counts as one.
-- **The lists in the result.** At every depth, a list is what a search for its parent alone would give,
-  among the rows that its flat query read: the parent's own children that pass the filter, in the
-  order asked for, up to the whole limit. So a limit applies to each parent, a childless parent has
-  `[]`, and no sibling list or single child repeats or drops a row.
-- **The text.** The pieces that the stitcher makes add up to JSON with exactly those lists, with one
-  object for each row, and each field once. src/results.stet states both of these.
-- **Reading.** A flat query is given no parent's key twice. It reads as many ranges as its route has,
-  each to its end or to an early stop that the route allows, and considers each row that it fetches
-  once. None is carried over from a route that it gave up.
+  data. Within it, that query may seek many keys, or give up on one route and take another.
+- **The lists.** At every depth, a list has the right rows out of those that its flat query read: the
+  parent's own children that pass the filter, in the order asked for, up to the limit. So a limit
+  applies to each parent, a childless parent has `[]`, and no sibling list or single child repeats or
+  drops a row.
+- **The text.** The JSON that's built has exactly those lists, with one object for each row, and each
+  field once. src/results.stet states this rule and the one before.
+- **No double counting.** A flat query is given no parent's key twice, and considers each row that it
+  fetches once. It keeps none from a route that it gave up.
 
-That's where the proofs about queries stop. They don't say that the ranges have the right rows, that
-an early stop is safe, which row a single child is, or that the pieces reach standard output.
+It isn't proved that a flat query reads the rows that it should, so one that missed a row, or stopped
+too early, would still meet these rules. Nor is it proved which row a single child is, or that the JSON
+reaches standard output.
 
-Of storage, only the order and the places of some steps are proved, and not what a crash leaves:
+### Storage
+The data is in a file of nodes, and a small head file says which nodes are current. A commit replaces
+the head. Only the order and the places of some steps are proved, and not what a crash leaves.
 
-- A commit replaces the head only after syncing the file of nodes, and a write succeeds only after that.
-- A transaction's nodes start on a new page, past all that has been committed, and none is written
-  before that place.
-- A command removes no file before it has committed, and clears away other files of nodes only after
-  committing a head that names its own.
+- A commit replaces the head only after syncing the nodes, and a transaction succeeds only after a commit.
+- A transaction writes its nodes only on new pages, past the end that the head records.
+- A command removes no file before it has committed. It clears away old files of nodes only once the
+  committed head names the file that it's using.
+
+It's only tested that a commit has all of a write's changes and records the right end, that the bytes
+and files that are cleared away are the unused ones, and that a failure gives its exit code.
 
 ## What's only tested
 - That the whole result is right for what was written, whatever the indexes. This covers parsing,
