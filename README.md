@@ -32,6 +32,10 @@ SCHEMA and CHANGES are files, and REQUEST is the text itself. Each may be `-` fo
 exit code is 1 for a mistake in one of them, 2 for a wrong command line or a file that can't be used,
 and 3 for a damaged database.
 
+Give each database a folder of its own, since a write removes files there that are named like its own.
+To restore one from a backup, put back the whole folder, and never its `head` file alone. An old head
+brings back its old rows without warning, and the next write discards all that came after.
+
 ## Schemas
 
     table posts {

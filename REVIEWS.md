@@ -33,7 +33,9 @@ All five have since been fixed, and have tests.
    code 3 for damage, and `write` and `compact` use it. `query` and `schema` exit with 2 and say
    "there's no database in that folder", though all its rows are there.
 
-### For the owner to decide
+### Put to the owner
+The owner has decided that all six stay as they are. README.md warns of the first two.
+
 - **An old head.** If `head` alone is put back from a backup, queries give that older state with no
   warning, and the next write discards what came after. Nothing in the folder says which head is newest.
 - **Other files in the folder.** `define` accepts a folder that has other files, and a write removes
