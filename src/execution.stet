@@ -46,7 +46,7 @@ pub fn run(edit database: Store, declared: Schema, plan: Plan) -> List<Answer> {
     keys: List<Value> = if query.parent is some(parent) {
       parent_keys(answers[parent.place.query].lists, parent)
     } else {
-      [batches.top_key]
+      [copy batches.top_key]
     }
 
     answers.push(run_query(edit database, declared, query, keys))

@@ -96,6 +96,7 @@ fn World.spell(self, column: Column, cell: Cell) -> Text {
     :bool(flag) => "{flag}"
     :int(number) => "{number}"
     :text(text) => json.quote(text)
+    :wide(_) => panic("no column holds a wide number")
   }
 }
 

@@ -9,7 +9,7 @@ import ./filters { Filter, passes }
 import ./schema { Relation, Schema, Table }
 import ./storage/trees { Direction }
 import ./syntax { eat_keyword, next_offset, read_name }
-import ./values { Row, Value, branches_below, key_bytes, precedes }
+import ./values { Row, Value, branches_below, inverted, key_bytes, precedes }
 
 part proofs/requests
 
@@ -58,8 +58,6 @@ spec fn term_bytes(term: OrderTerm, row: Row) -> [u8] {
   bytes = key_bytes(value_for(term, row))
   if term.direction is :ascending { bytes } else { inverted(bytes) }
 }
-
-spec fn inverted(bytes: [u8]) -> [u8] { bytes.map(byte => ~byte) }
 
 pub spec fn sort_key_of(row: Row, order: [OrderTerm]) -> [u8] {
   order.flat_map(term => term_bytes(term, row))

@@ -1,11 +1,16 @@
 // The values that a table holds, and how they're spelled in a tree's keys.
+import big { Integer }
 import json
 
 part proofs/values
 
 pub type Kind = int | text | bool
 
-pub type Value = null | bool(Bool) | int(Int) | text(Text)
+// Only a sum can be wide, so no table holds one. It's boxed so that other values stay small.
+pub type Value = null | bool(Bool) | int(Int) | text(Text) | wide(Box<Wide>)
+
+// A whole number that's beyond an int's range.
+pub type Wide = Integer where it.to_int() is none
 
 // A row has one value for each of its table's columns.
 pub type Row = List<Value>
@@ -15,17 +20,45 @@ pub fn Value.kind(self) -> Kind? {
   match self {
     :null => none
     :bool(_) => Kind.bool
-    :int(_) => Kind.int
+    :int(_) | :wide(_) => Kind.int
     :text(_) => Kind.text
   }
 }
 
+// The number that a value is, or 0 if it isn't one.
+pub spec fn number_of(value: Value) -> Int {
+  match value {
+    :int(number) => number
+    :wide(number) => number.value.value()
+    else => 0
+  }
+}
+
+// Returns the exact sum of two numbers.
+pub fn Value.plus(self, other: Value) -> Value {
+  claim result is :int(_) | :wide(_) and number_of(result) == number_of(self) + number_of(other)
+
+  if (self, other) is (:int(a), :int(b)) and a.checked_add(b) is some(sum) { return :int(sum) }
+  exact = @integer().add(other.integer())
+  if exact.to_int() is some(sum) { :int(sum) } else { :wide(Box.of(exact)) }
+}
+
+fn Value.integer(self) -> Integer {
+  match self {
+    :int(number) => Integer.from_int(number)
+    :wide(number) => number.value
+    else => panic("only numbers are added")
+  }
+}
+
 // Null comes before all other values, and texts go by their code points, as their UTF-8 does.
+// A wide number has no place among bools or texts, which it's never compared with.
 pub spec fn precedes(first: Value, second: Value) -> Bool {
   match (first, second) {
     (:bool(a), :bool(b)) => b and not a
-    (:int(a), :int(b)) => a < b
+    (:int(_) | :wide(_), :int(_) | :wide(_)) => number_of(first) < number_of(second)
     (:text(a), :text(b)) => a < b
+    (:wide(_), :bool(_) | :text(_)) | (:bool(_) | :text(_), :wide(_)) => false
     else => kind_rank(first) < kind_rank(second)
   }
 }
@@ -34,7 +67,7 @@ spec fn kind_rank(value: Value) -> Int {
   match value {
     :null => 0
     :bool(_) => 1
-    :int(_) => 2
+    :int(_) | :wide(_) => 2
     :text(_) => 3
   }
 }
@@ -46,6 +79,7 @@ pub fn Value.is_before(self, other: Value) -> Bool {
     (:bool(a), :bool(b)) => a < b
     (:int(a), :int(b)) => a < b
     (:text(a), :text(b)) => a < b
+    (:int(_) | :wide(_), :int(_) | :wide(_)) => @integer().compare(other.integer()) < 0
     (:null, _) => other is not :null
     (:bool(_), :int(_) | :text(_)) | (:int(_), :text(_)) => true
     else => false
@@ -58,6 +92,7 @@ pub spec fn value_json(value: Value) -> [u8] {
     :bool(flag) => if flag { "true".bytes } else { "false".bytes }
     :int(number) => signed_decimal(number)
     :text(text) => json.quoted(text.bytes)
+    :wide(_) => signed_decimal(number_of(value))
   }
 }
 
@@ -69,6 +104,7 @@ pub fn Value.add_json(self, edit out: Text) {
     :bool(flag) => out.add("{flag}")
     :int(number) => out.add_int(number)
     :text(text) => json.quote_into(edit out, text)
+    :wide(number) => out.add(number.value.decimal())
   }
 }
 
@@ -84,15 +120,39 @@ pub spec fn key_bytes(value: Value) -> [u8] {
     :bool(flag) => [if flag { 2 } else { 1 }]
     :int(number) => [3] + int_bytes(number)
     :text(text) => [4] + text_bytes(text.bytes)
+    :wide(_) => wide_bytes(number_of(value))
   }
 }
+
+spec fn wide_bytes(number: Int) -> [u8] {
+  if number < 0 {
+    [2, 255] + inverted(magnitude_bytes(-number))
+  } else {
+    [5] + magnitude_bytes(number)
+  }
+}
+
+// A 1 for each digit comes first, so that a longer number sorts after a shorter one.
+spec fn magnitude_bytes(number: Int) -> [u8] {
+  repeated_byte(1, digits_of(number).size) + [0] + digits_of(number)
+}
+
+// They're in base 256.
+spec fn digits_of(number: Int) -> [u8] {
+  claim if number >= 0 { big_endian(result) == number }
+
+  if number <= 0 { [] } else { digits_of(number / 256) + [u8(number % 256)] }
+}
+
+pub spec fn inverted(bytes: [u8]) -> [u8] { bytes.map(byte => ~byte) }
 
 spec fn int_bytes(number: Int) -> [u8] { big_endian_bytes(max(number + (1 << 63), 0), 8) }
 
 spec fn text_bytes(text: [u8]) -> [u8] { text.map(byte => byte +% 1) + [0] }
 
 // Appends the value to a key. Keys sort as their values do, and no value's bytes are the start of
-// another's, so a key of several values sorts by the first, then by the second, and so on.
+// another's of its kind, so a key of several values sorts by the first, then by the second, and so
+// on.
 pub fn Value.add_key(self, edit key: List<u8>) {
   claim key == old key + key_bytes(self)
 
@@ -109,6 +169,22 @@ pub fn Value.add_key(self, edit key: List<u8>) {
       for byte in text.bytes { key.push(byte + 1) }
       key.push(0)
     }
+    :wide(number) => key.append(wide_key(number.value))
+  }
+}
+
+fn wide_key(number: Integer) -> List<u8> {
+  claim result == wide_bytes(number.value())
+
+  digits = number.magnitude.bytes()
+  proof digits_are_unique(digits)
+  magnitude = concat([List.filled(digits.size, u8(1)), [0], digits])
+
+  // No first byte is free between those of true and an int, but no key has 255 after true.
+  if number.negative {
+    concat([[2, 255], magnitude.map(byte => ~byte)])
+  } else {
+    concat([[5], magnitude])
   }
 }
 

@@ -16,20 +16,13 @@ pub proof fn sort_keys_follow_the_order(first: Row, second: Row, order: [OrderTe
 
   values.keys_sort_as_values(a, b)
   values.keys_sort_as_values(b, a)  // for a descending term
-  if term.direction is :descending { inverting_swaps(key_bytes(b), key_bytes(a)) }
+  if term.direction is :descending { values.inverting_swaps(key_bytes(b), key_bytes(a)) }
   branch_decides(
     term_bytes(term, first),
     term_bytes(term, second),
     sort_key_of(first, rest),
     sort_key_of(second, rest),
   )
-}
-
-proof fn inverting_swaps(low: [u8], high: [u8]) {
-  require branches_below(low, high)
-  claim branches_below(inverted(high), inverted(low))
-
-  if low[0] == high[0] { inverting_swaps(low[1..], high[1..]) }
 }
 
 proof fn branch_decides(low: [u8], high: [u8], after_low: [u8], after_high: [u8]) {

@@ -19,7 +19,70 @@ pub proof fn keys_sort_as_values(first: Value, second: Value) {
     utf8_has_no_255(a.bytes)
     utf8_has_no_255(b.bytes)  // likewise
     texts_branch(a.bytes, b.bytes)
+  } else if (first, second) is (:wide(_), :wide(_)) {
+    wide_numbers_branch(number_of(first), number_of(second))
   }
+}
+
+proof fn wide_numbers_branch(low: Int, high: Int) {
+  require low < high
+  claim branches_below(wide_bytes(low), wide_bytes(high))
+
+  if low >= 0 {
+    magnitudes_branch(low, high)
+    prefix_keeps_branch([5], magnitude_bytes(low), magnitude_bytes(high))
+  } else if high < 0 {
+    magnitudes_branch(-high, -low)
+    inverting_swaps(magnitude_bytes(-high), magnitude_bytes(-low))
+    prefix_keeps_branch([2, 255], inverted(magnitude_bytes(-low)), inverted(magnitude_bytes(-high)))
+  }
+}
+
+proof fn magnitudes_branch(low: Int, high: Int) {
+  require 0 <= low < high
+  claim branches_below(magnitude_bytes(low), magnitude_bytes(high))
+
+  (a, b) = (digits_of(low), digits_of(high))
+  digits_grow(low, high)
+  ones = repeated_byte(1, a.size)
+  if a.size == b.size {
+    big_endian_order(a, b)
+    equal_sizes_branch(a, b)
+    prefix_keeps_branch(ones + [0], a, b)
+  } else {
+    rest = repeated_byte(1, b.size - a.size) + [0] + b
+    prove magnitude_bytes(high) == ones + rest
+    prefix_keeps_branch(ones, [0] + a, rest)
+  }
+}
+
+proof fn digits_grow(low: Int, high: Int) {
+  require 0 <= low <= high
+  decreases low
+  claim digits_of(low).size <= digits_of(high).size
+
+  if low > 0 { digits_grow(low / 256, high / 256) }
+}
+
+proof fn digits_are_unique(digits: [u8]) {
+  require digits.is_empty() or digits[0] != 0
+  claim digits_of(big_endian(digits)) == digits
+
+  if not digits.is_empty() { digits_are_unique(digits[..digits.size - 1]) }
+}
+
+proof fn prefix_keeps_branch(prefix: [u8], low: [u8], high: [u8]) {
+  require branches_below(low, high)
+  claim branches_below(prefix + low, prefix + high)
+
+  if not prefix.is_empty() { prefix_keeps_branch(prefix[1..], low, high) }
+}
+
+pub proof fn inverting_swaps(low: [u8], high: [u8]) {
+  require branches_below(low, high)
+  claim branches_below(inverted(high), inverted(low))
+
+  if low[0] == high[0] { inverting_swaps(low[1..], high[1..]) }
 }
 
 proof fn utf8_has_no_255(text: [u8]) {
