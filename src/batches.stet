@@ -5,6 +5,7 @@
 import ./filters { passes }
 import ./requests { Selection, is_selected, sort_key_of }
 import ./shortlists { Candidate, Shortlist, are_first }
+import ./totals { Total }
 import ./values { Row, Value }
 
 part proofs/batches
@@ -18,6 +19,11 @@ pub type Batch {
   pub readonly selection: Selection,
   pub readonly parent_column: Size?,  // which has a row's parent's key, or none at the top level
   pub readonly lists: Map<Value, Shortlist>,
+
+  // If there's a total, each parent has that in place of a list, and no row is kept.
+  pub readonly total: Total?,
+  pub readonly totals: Map<Value, Value>,
+
   pub readonly rows: ProofOnly<List<Row>> = proof_only([]),  // all that it has been offered
   pub readonly row_count: Size = 0,
 }
@@ -52,31 +58,52 @@ pub spec fn is_child(row: Row, parent_column: Size?, key: Value) -> Bool {
   if parent_column is some(column) { row.get(column) == key } else { key == top_key }
 }
 
-pub fn Batch.new(selection: Selection, parent_column: Size?, keys: [Value]) -> Batch {
+pub fn Batch.new(
+  selection: Selection,
+  parent_column: Size?,
+  keys: [Value],
+  total: Total? = none,
+) -> Batch {
+  require total is none or selection.limit is none  // A limit needs the rows themselves.
   claim identical(result.selection, selection) and result.parent_column == parent_column
-  claim every key in keys { result.lists.has(key) }
+  claim result.total == total and every key in keys { result.has_parent(key) }
   claim every _, list in result.lists { list.offered.is_empty() }
   claim result.rows.is_empty()
 
-  var lists = Map<Value, Shortlist>()
-  for key in keys { lists[key] = Shortlist.new(selection.limit else no_limit) }
-  Batch { selection, parent_column, lists }
+  var lists = Map<Value, Shortlist>(), totals = Map<Value, Value>()
+  if total is some(wanted) {
+    for key in keys { totals[key] = wanted.of_nothing() }
+  } else {
+    for key in keys { lists[key] = Shortlist.new(selection.limit else no_limit) }
+  }
+
+  Batch { selection, parent_column, lists, total, totals }
+}
+
+pub fn Batch.has_parent(self, key: Value) -> Bool {
+  if @total is none { @lists.has(key) } else { @totals.has(key) }
 }
 
 // Returns whether the row passed the filter and has a parent in the batch.
 pub fn Batch.offer(edit self, take row: Row) -> Bool {
   claim identical(@selection, old @selection) and @parent_column == old @parent_column
-  claim every key: Value { @lists.has(key) == (old @lists).has(key) }
+  claim @total == old @total and every key: Value { @has_parent(key) == (old self).has_parent(key) }
   claim @rows == old @rows + [old row]
   claim result
     == (passes(old row, @selection.filter)
-      and any key, _ in @lists { is_child(old row, @parent_column, key) })
+      and any key: Value { @has_parent(key) and is_child(old row, @parent_column, key) })
 
   @rows = proof_only(@rows + [row])
   @row_count += 1
   if not @selection.filter.accepts(row) { return false }
 
   key = if @parent_column is some(column) { row[column] } else { top_key }
+  if @total is some(total) {
+    edit so_far = @totals.get(key) else return false
+    total.add(edit so_far, row)
+    return true
+  }
+
   edit list = @lists.get(key) else return false
   list.offer(Candidate { sort_key: @selection.sort_key(row), row })
   true
@@ -115,4 +142,20 @@ pub fn Batch.finish(take self) -> Map<Value, List<Candidate>> {
   }
 
   finished
+}
+
+// Returns each parent's total of the rows that it gets.
+pub fn Batch.finish_totals(take self, total: Total) -> Map<Value, Value> {
+  require @total is none or @total == total
+
+  if @total is not none { return take @totals }
+
+  var totals = Map<Value, Value>()
+  for key, kept in @finish() {
+    var so_far = total.of_nothing()
+    for candidate in kept { total.add(edit so_far, candidate.row) }
+    totals[key] = so_far
+  }
+
+  totals
 }

@@ -136,7 +136,7 @@ fn run_query(edit database: Store, declared: Schema, query: FlatQuery, keys: [Va
   choices = routes.all(source, selection, parent_column)
   estimates = costs.rank(edit database, source, choices, selection, keys)
   (batch, fallback) =
-    read_cheapest(edit database, source, estimates, keys, selection, parent_column)
+    read_cheapest(edit database, source, estimates, keys, selection, parent_column, none)
   (seen, rows_read) = (batch.rows, batch.row_count)
   lists = join_lists(edit database, declared, query.joins, batch.finish())
   Answer { lists, estimates, fallback, seen, rows_read }

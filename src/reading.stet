@@ -7,6 +7,7 @@ import ./schema { Table }
 import ./storage/store { Store }
 import ./storage/trees { Cursor, Entry }
 import ./tables
+import ./totals { Total }
 import ./values { Row, Value }
 
 // Fills a batch along the first route, or along the fallback if that takes too long.
@@ -17,13 +18,14 @@ pub fn read_cheapest(
   keys: [Value],
   selection: Selection,
   parent_column: Size?,
+  total: Total?,
 ) -> (Batch, Fallback?) {
   claim if succeeds {
     identical(result.0.selection, selection) and result.0.parent_column == parent_column
   }
 
   claim if succeeds {
-    every key in keys { result.0.lists.has(key) }
+    result.0.total == total and every key in keys { result.0.has_parent(key) }
   }
 
   claim if succeeds {
@@ -35,13 +37,14 @@ pub fn read_cheapest(
 
   fallback = costs.fallback(estimates)
   first = estimates[0].route
-  empty = Batch.new(selection, parent_column, keys)
+  empty = Batch.new(selection, parent_column, keys, total)
   if read_rows(edit database, source, first, keys, empty, fallback?.after_rows) is some(batch) {
     return (batch, none)
   }
 
   safest = estimates[fallback?.rank else panic("a route is given up only for a fallback")].route
-  batch = read_rows(edit database, source, safest, keys, Batch.new(selection, parent_column, keys))
+  afresh = Batch.new(selection, parent_column, keys, total)
+  batch = read_rows(edit database, source, safest, keys, afresh)
     else panic("the fallback is never given up")
   (batch, fallback)
 }
@@ -79,7 +82,8 @@ pub fn read_rows(
 spec fn is_for_same_parents(batch: Batch, earlier: Batch) -> Bool {
   identical(batch.selection, earlier.selection)
     and batch.parent_column == earlier.parent_column
-    and every key: Value { batch.lists.has(key) == earlier.lists.has(key) }
+    and batch.total == earlier.total
+    and every key: Value { batch.has_parent(key) == earlier.has_parent(key) }
 }
 
 spec fn fetched_rows() -> [Row] { fetch_row.calls.map(call => call.result else []) }
