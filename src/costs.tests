@@ -36,11 +36,11 @@ fn choice(edit database: Store, request: Str) -> Text {
   declared = catalog.schema_of(database)
   answers =
     execution.run(edit database, declared, plans.flatten(requests.parse(request, declared), "top"))
-  answer = answers[answers.size - 1]
-  first = answer.estimates[0].route
-  fallback = answer.fallback else return summary(first, answer.rows_read)
-  second = answer.estimates[fallback.rank].route
-  "{summary(first, fallback.after_rows)}, then {summary(second, answer.rows_read)}"
+  report = answers[answers.size - 1].report
+  first = report.estimates[0].route
+  fallback = report.fallback else return summary(first, report.rows_read)
+  second = report.estimates[fallback.rank].route
+  "{summary(first, fallback.after_rows)}, then {summary(second, report.rows_read)}"
 }
 
 fn summary(route: Route, row_count: Int) -> Text {

@@ -1,26 +1,38 @@
 // Runs a plan's flat queries.
-import ./batches { children_among, rows_of }
+import ./batches { Batch, children_among, rows_of }
 import ./costs { Estimate, Fallback }
 import ./plans { FlatQuery, Join, Parent, Plan }
 import ./reading { read_cheapest, read_rows }
-import ./requests { is_selected }
+import ./requests { Selection, is_selected }
 import ./routes
 import ./schema { Schema }
 import ./shortlists { Candidate }
 import ./storage/store { Store }
 import ./tables
+import ./totals { Total }
 import ./values { Row, Value }
 
 // A row of a query's own table, and then one for each of its joins, or none if that found nothing.
 pub type FlatRow = List<Frozen<Row>?>
 
-// What a flat query returned, and how.
+// What a flat query returned. It has a list or a total for each parent key that it was given.
 pub data Answer {
-  lists: Map<Value, List<FlatRow>>,  // one for each parent key that it was given
-  estimates: List<Estimate>,         // The first is for the route that it tried first.
-  fallback: Fallback?,               // if it gave up on that one
-  seen: ProofOnly<List<Row>>,        // the rows along the route that it finished
-  rows_read: Int,                    // how many those were
+  lists: Map<Value, List<FlatRow>> = Map(),
+  totals: Map<Value, Value> = Map(),
+  seen: ProofOnly<List<Row>>,  // the rows along the route that it finished
+  report: Report,
+}
+
+// How a flat query went.
+pub data Report {
+  key_count: Size,
+  estimates: List<Estimate>,  // The first is for the route that it tried first.
+  fallback: Fallback?,        // if it gave up on that one
+  rows_read: Int,             // along the route that it finished
+}
+
+pub spec fn has_key(answer: Answer, query: FlatQuery, key: Value) -> Bool {
+  if query.total is none { answer.lists.has(key) } else { answer.totals.has(key) }
 }
 
 // Returns an answer for each of the plan's queries.
@@ -61,17 +73,22 @@ pub spec fn are_answers_to(queries: [FlatQuery], answers: [Answer]) -> Bool {
     is_answer_to(query, answers[number])
       and if query.parent is some(parent) {
         parent.place.query < number
-          and has_every_parent(answers[number], answers[parent.place.query], parent)
+          and has_every_parent(answers[number], query, answers[parent.place.query], parent)
       } else {
-        answers[number].lists.has(batches.top_key)
+        has_key(answers[number], query, batches.top_key)
       }
   }
 }
 
-pub spec fn has_every_parent(answer: Answer, parents: Answer, parent: Parent) -> Bool {
+pub spec fn has_every_parent(
+  answer: Answer,
+  query: FlatQuery,
+  parents: Answer,
+  parent: Parent,
+) -> Bool {
   every _, rows in parents.lists {
     every row in rows {
-      if key_of(row, parent) is some(key) { answer.lists.has(key) }
+      if key_of(row, parent) is some(key) { has_key(answer, query, key) }
     }
   }
 }
@@ -117,7 +134,7 @@ fn parent_keys(parents: Map<Value, List<FlatRow>>, parent: Parent) -> List<Value
 
 fn run_query(edit database: Store, declared: Schema, query: FlatQuery, keys: [Value]) -> Answer {
   // Every parent gets a list, even with no children, and none gets more than the limit.
-  claim if succeeds {
+  claim if succeeds and query.total is none {
     every key in keys {
       result.lists.get(key) is some(rows)
         and rows.size <= (query.source.selection.limit else rows.size)
@@ -131,15 +148,47 @@ fn run_query(edit database: Store, declared: Schema, query: FlatQuery, keys: [Va
   }
 
   selection = query.source.selection
-  source = declared.tables[selection.table]
   parent_column = query.parent?.relation.child_column
+  if query.total is some(total) {
+    return run_total(edit database, declared, selection, parent_column, keys, total)
+  }
+
+  (batch, report) = fill_batch(edit database, declared, selection, parent_column, keys, none)
+  seen = batch.rows
+  lists = join_lists(edit database, declared, query.joins, batch.finish())
+  Answer { lists, seen, report }
+}
+
+fn run_total(
+  edit database: Store,
+  declared: Schema,
+  selection: Selection,
+  parent_column: Size?,
+  keys: [Value],
+  total: Total,
+) -> Answer {
+  running: Total? = if selection.limit is none { total } else { none }
+  (batch, report) = fill_batch(edit database, declared, selection, parent_column, keys, running)
+  seen = batch.rows
+  Answer { totals: batch.finish_totals(total), seen, report }
+}
+
+// Chooses a route through the selection's table, and reads it.
+fn fill_batch(
+  edit database: Store,
+  declared: Schema,
+  selection: Selection,
+  parent_column: Size?,
+  keys: [Value],
+  total: Total?,
+) -> (Batch, Report) {
+  source = declared.tables[selection.table]
   choices = routes.all(source, selection, parent_column)
   estimates = costs.rank(edit database, source, choices, selection, keys)
   (batch, fallback) =
-    read_cheapest(edit database, source, estimates, keys, selection, parent_column, none)
-  (seen, rows_read) = (batch.rows, batch.row_count)
-  lists = join_lists(edit database, declared, query.joins, batch.finish())
-  Answer { lists, estimates, fallback, seen, rows_read }
+    read_cheapest(edit database, source, estimates, keys, selection, parent_column, total)
+  report = Report { key_count: keys.size, estimates, fallback, rows_read: batch.row_count }
+  (batch, report)
 }
 
 // Each parent's list is what a search of the rows that were read would give for that parent alone.

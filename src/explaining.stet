@@ -19,9 +19,10 @@ pub fn describe(plan: Plan, answers: [Answer], declared: Schema) -> Text {
 fn query_lines(query: FlatQuery, answer: Answer, plan: Plan, declared: Schema) -> List<Text> {
   selection = query.source.selection
   source = declared.tables[selection.table]
+  report = answer.report
   var lines: List<Text> = ["from {source.name}"]
   if query.parent is some(parent) {
-    keys = answer.lists.size.with_noun("key", "keys")
+    keys = report.key_count.with_noun("key", "keys")
     lines.push(
       "batch by {condition_for(parent, plan, declared)}, for {keys} from query {parent.place.query + 1}"
     )
@@ -33,14 +34,15 @@ fn query_lines(query: FlatQuery, answer: Answer, plan: Plan, declared: Schema) -
     lines.push(if query.parent is none { "limit {limit}" } else { "limit {limit} for each parent" })
   }
 
+  if query.total is some(total) { lines.push("total {total.spell(source)}") }
   for join in query.joins { lines.push(join_line(join, plan, declared)) }
-  for rank, estimate in answer.estimates {
-    lines.push(verdict_on(route_of(estimate, source), rank, answer.fallback))
+  for rank, estimate in report.estimates {
+    lines.push(verdict_on(route_of(estimate, source), rank, report.fallback))
   }
 
-  var returned = 0
+  var returned = Int(answer.totals.size)
   for _, rows in answer.lists { returned += rows.size }
-  lines.push("read {answer.rows_read.with_noun("row", "rows")}, returned {returned}")
+  lines.push("read {report.rows_read.with_noun("row", "rows")}, returned {returned}")
   lines
 }
 

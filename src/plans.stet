@@ -2,9 +2,11 @@
 //
 // Each list in the request becomes one query, which fetches that list for all its parents at once.
 // A single child is joined into the query of its parent. Two lists are never in the same query, so
-// they can't multiply each other's rows.
+// they can't multiply each other's rows. A total is a list whose query returns one value for each
+// parent, and a path is a single child of which one column is shown.
 import ./requests { Content, Field, Request, Selection }
 import ./schema { Relation }
+import ./totals { Total }
 
 part proofs/plans
 
@@ -19,7 +21,7 @@ pub data Source { path: Text, selection: Selection }
 
 pub data Join { source: Source, parent: Parent }
 
-pub data FlatQuery { source: Source, parent: Parent?, joins: List<Join> = [] }
+pub data FlatQuery { source: Source, parent: Parent?, total: Total?, joins: List<Join> = [] }
 
 // How to put an object of the result together from the flat rows.
 pub data Member { name: Text, origin: Origin }
@@ -28,6 +30,8 @@ pub type Origin =
   | column(Size)
   | joined(part: Size, members: List<Member>)
   | listed(query: Size, members: List<Member>)
+  | path(part: Size, column: Size)
+  | totalled(query: Size)
 
 // Query 0 has the request's top level, and every other comes after the one that has its parents.
 pub data Plan { queries: List<FlatQuery>, members: List<Member> }
@@ -51,6 +55,7 @@ pub spec fn is_plan_for(request: Request, plan: Plan) -> Bool {
   plan.queries.first() is some(top)
     and top.parent is none
     and identical(top.source.selection, request.selection)
+    and top.total == request.total()
     and are_planned(request, plan.members, Place { query: 0, part: 0 }, plan.queries)
 }
 
@@ -77,22 +82,49 @@ pub spec fn is_planned(
     :column(column) => origin == :column(column)
     :children(relation, children) => match origin {
       :column(_) => false
-      :listed(number, inner) => relation.cardinality is :many
-        and queries.get(number) is some(query)
-        and query.parent is some(parent)
-        and parent.place == place
-        and parent.relation == relation
-        and identical(query.source.selection, children.selection)
+      :listed(number, inner) => children.ending is none
+        and is_query_for(relation, children, place, queries, number)
         and are_planned(children, inner, Place { query: number, part: 0 }, queries)
-      :joined(part, inner) => relation.cardinality is :one
-        and queries.get(place.query) is some(query)
-        and query.joins.get(part - 1) is some(join)
-        and join.parent.place == place
-        and join.parent.relation == relation
-        and identical(join.source.selection, children.selection)
+      :joined(part, inner) => children.ending is none
+        and is_join_for(relation, children, place, queries, part)
         and are_planned(children, inner, Place { query: place.query, part }, queries)
+      :totalled(number) => children.ending is some(:total(_))
+        and is_query_for(relation, children, place, queries, number)
+      :path(part, column) =>
+        children.ending == :column(column) and is_join_for(relation, children, place, queries, part)
     }
   }
+}
+
+pub spec fn is_query_for(
+  relation: Relation,
+  children: Request,
+  place: Place,
+  queries: [FlatQuery],
+  number: Int,
+) -> Bool {
+  relation.cardinality is :many
+    and queries.get(number) is some(query)
+    and query.parent is some(parent)
+    and parent.place == place
+    and parent.relation == relation
+    and identical(query.source.selection, children.selection)
+    and query.total == children.total()
+}
+
+pub spec fn is_join_for(
+  relation: Relation,
+  children: Request,
+  place: Place,
+  queries: [FlatQuery],
+  part: Int,
+) -> Bool {
+  relation.cardinality is :one
+    and queries.get(place.query) is some(query)
+    and query.joins.get(part - 1) is some(join)
+    and join.parent.place == place
+    and join.parent.relation == relation
+    and identical(join.source.selection, children.selection)
 }
 
 pub fn flatten(request: Request, root_name: Str) -> Plan {
@@ -100,7 +132,7 @@ pub fn flatten(request: Request, root_name: Str) -> Plan {
   claim is_plan_for(request, result)
 
   root = Source { path: root_name, selection: request.selection }
-  var queries: List<FlatQuery> = [FlatQuery { source: root, parent: none }]
+  var queries: List<FlatQuery> = [FlatQuery { source: root, parent: none, total: request.total() }]
   members = add_members(edit queries, request, Place { query: 0, part: 0 }, root_name)
   Plan { queries, members }
 }
@@ -127,13 +159,16 @@ fn add_members(
     origin: Origin = match content {
       :column(column) => :column(column)
       :children(relation, children) => {
-        source = Source { path: "{path}.{name}", selection: children.selection }
-        child = add_source(edit queries, source, Parent { place, relation })
+        step = if children.ending is none { name } else { relation.name }
+        source = Source { path: "{path}.{step}", selection: children.selection }
+        child = add_source(edit queries, source, Parent { place, relation }, children.total())
         inner = add_members(edit queries, children, child, source.path)
-        if relation.cardinality is :one {
-          :joined(child.part, inner)
-        } else {
-          :listed(child.query, inner)
+        match (relation.cardinality, children.ending) {
+          (:one, none) => :joined(child.part, inner)
+          (:many, none) => :listed(child.query, inner)
+          (:one, some(:column(column))) => :path(child.part, column)
+          (:many, some(:total(_))) => :totalled(child.query)
+          else => panic("a path has a single child, and a total has a list")
         }
       }
     }
@@ -151,7 +186,12 @@ fn add_members(
 }
 
 // Adds a join for a single child or a query for a list, and returns where its rows will be.
-fn add_source(edit queries: List<FlatQuery>, source: Source, parent: Parent) -> Place {
+fn add_source(
+  edit queries: List<FlatQuery>,
+  source: Source,
+  parent: Parent,
+  total: Total?,
+) -> Place {
   match parent.relation.cardinality {
     :one => {
       edit joins = queries[parent.place.query].joins
@@ -159,7 +199,7 @@ fn add_source(edit queries: List<FlatQuery>, source: Source, parent: Parent) -> 
       Place { query: parent.place.query, part: joins.size }
     }
     :many => {
-      queries.push(FlatQuery { source, parent })
+      queries.push(FlatQuery { source, parent, total })
       Place { query: queries.size - 1, part: 0 }
     }
   }

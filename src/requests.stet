@@ -6,9 +6,11 @@
 //     }
 import scan { Scanner }
 import ./filters { Filter, passes }
-import ./schema { Relation, Schema, Table }
+import ./related { Ending }
+import ./schema { Cardinality, Relation, Schema, Table }
 import ./storage/trees { Direction }
-import ./syntax { eat_keyword, next_offset, read_name }
+import ./syntax { Name, eat_keyword, next_offset, read_name }
+import ./totals { Total }
 import ./values { Row, Value, branches_below, inverted, key_bytes, precedes }
 
 part proofs/requests
@@ -79,23 +81,42 @@ pub fn Selection.sort_key(self, row: Row) -> List<u8> {
   key
 }
 
-pub data Request { selection: Selection, fields: List<Field> }
+// One that has an ending asks for a single value, and has no fields.
+pub data Request { selection: Selection, fields: List<Field> = [], ending: Ending? = none }
+
 pub data Field { name: Text, content: Content }
 pub type Content = column(Size) | children(Relation, Request)
 
+pub fn Request.total(self) -> Total? {
+  if @ending is some(:total(total)) { total } else { none }
+}
+
 pub fn parse(text: Str, declared: Schema) -> Request {
   var input = syntax.scanner(text)
-  root = schema.table_named(declared, read_name(edit input, "a table"), input)
-  request = read_request(edit input, declared, root)
+  name = read_name(edit input, "a table")
+  root = schema.table_named(declared, name, input)
+  request = read_request(edit input, declared, name, root, :many)
   input.expect_end()
   request
 }
 
-fn read_request(edit input: Scanner, declared: Schema, number: Size) -> Request {
+// Reads what follows the name of a table or a relation, whose rows are in the table `number`.
+fn read_request(
+  edit input: Scanner,
+  declared: Schema,
+  name: Name,
+  number: Size,
+  cardinality: Cardinality,
+) -> Request {
   max_depth syntax.max_nesting
 
   source = declared.tables[number]
   selection = read_selection(edit input, source, number)
+  if input.eat_token(".") {
+    ending = related.read_ending(edit input, source, name, cardinality)
+    return Request { selection, ending }
+  }
+
   var fields = List<Field>()
   if not input.eat_token(`{`) {
     for index, column in source.columns {
@@ -123,15 +144,22 @@ fn read_request(edit input: Scanner, declared: Schema, number: Size) -> Request 
 
 fn read_field(edit input: Scanner, declared: Schema, source: Table) -> Field {
   label = read_name(edit input, "a field or }")
-  name = if input.eat_token(":") { read_name(edit input, "a column or a relation") } else { label }
+  is_labelled = input.eat_token(":")
+  name = if is_labelled { read_name(edit input, "a column or a relation") } else { label }
   if source.find_column(name.text) is some(column) {
     return Field { name: label.text, content: :column(column) }
   }
 
   relation = source.relations.first_where(each => each.name == name.text)
     else fail input.error_at(name.offset, "{source.name} has no column or relation {name.text}")
-  children = read_request(edit input, declared, relation.child_table)
-  Field { name: label.text, content: :children(relation, children) }
+  children = read_request(edit input, declared, name, relation.child_table, relation.cardinality)
+  field_name: Text = if not is_labelled and children.ending is some(ending) {
+    ending.last_name(declared.tables[relation.child_table])
+  } else {
+    label.text
+  }
+
+  Field { name: field_name, content: :children(relation, children) }
 }
 
 fn read_selection(edit input: Scanner, source: Table, number: Size) -> Selection {

@@ -4,7 +4,7 @@ import ./execution { Answer, FlatRow, are_answers_to, have_own_parts, key_of, ow
 import ./plans { Member, Origin, Place, Plan, are_planned, is_plan_for, is_planned }
 import ./requests { Content, Request, is_selected }
 import ./schema { Relation }
-import ./values { Row, value_json }
+import ./values { Row, Value, value_json }
 
 part proofs/results
 
@@ -19,6 +19,18 @@ pub spec fn Fetched.children(self, row: FlatRow, query: Int) -> [FlatRow] {
   parent = @plan.queries.get(query)?.parent else return []
   key = key_of(row, parent) else return []
   @answers.get(query)?.lists.get(key) else []
+}
+
+// The total that a query has for one parent.
+pub spec fn Fetched.total(self, row: FlatRow, query: Int) -> Value {
+  flat = @plan.queries.get(query) else return :null
+  (some(parent), some(total)) = (flat.parent, flat.total) else return :null
+  key = key_of(row, parent) else return total.of_nothing()
+  @answers.get(query)?.totals.get(key) else :null
+}
+
+pub spec fn Fetched.top_total(self) -> Value {
+  @answers.first()?.totals.get(batches.top_key) else :null
 }
 
 // Every list in the result, at any depth, is what a search for its parent alone would give, among
@@ -87,7 +99,10 @@ spec fn related(rows: [Row], relation: Relation, parent: FlatRow, part: Int) -> 
   if key is :null { [] } else { rows.filter(row => row.get(relation.child_column) == key) }
 }
 
-pub spec fn Fetched.json(self) -> [u8] { @list_json(@top_rows(), @plan.members, 0) + "\n".bytes }
+pub spec fn Fetched.json(self) -> [u8] {
+  if @plan.queries.first()?.total is not none { return value_json(@top_total()) + "\n".bytes }
+  @list_json(@top_rows(), @plan.members, 0) + "\n".bytes
+}
 
 // A list has one object for each of its rows, on a line of its own.
 pub spec fn Fetched.list_json(self, rows: [FlatRow], members: [Member], depth: Int) -> [u8] {
@@ -152,6 +167,8 @@ spec fn Fetched.member_json(self, row: FlatRow, part: Int, member: Member, depth
     :column(column) => value_json(value_at(row, part, column))
     :joined(child_part, inner) => @object_json(row, child_part, inner, depth)
     :listed(query, inner) => @list_json(@children(row, query), inner, depth)
+    :path(child_part, column) => value_json(value_at(row, child_part, column))
+    :totalled(query) => value_json(@total(row, query))
   }
 
   `"`.bytes + member.name.bytes + `": `.bytes + value
@@ -167,7 +184,7 @@ spec fn member_size(member: Member) -> Int {
   claim result > 0
 
   match member.origin {
-    :column(_) => 1
+    :column(_) | :path(_, _) | :totalled(_) => 1
     :joined(_, inner) | :listed(_, inner) => 1 + size_of(inner)
   }
 }

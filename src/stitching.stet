@@ -7,6 +7,7 @@ import ./batches
 import ./execution { Answer, FlatRow }
 import ./plans { Member, Plan }
 import ./results { Fetched, new_line }
+import ./values { Value }
 
 const piece_bytes = 1 << 16
 
@@ -29,7 +30,12 @@ pub fn write_json(plan: Plan, answers: [Answer], write: fn([u8]) fails io.Error)
   claim if succeeds { sent() == Fetched { plan, answers }.json() }
 
   var stitcher = Stitcher { plan, answers }
-  stitcher.add_list(answers[0].lists[batches.top_key], plan.members, 0, write)
+  if plan.queries[0].total is none {
+    stitcher.add_list(answers[0].lists[batches.top_key], plan.members, 0, write)
+  } else {
+    answers[0].totals[batches.top_key].add_json(edit stitcher.unwritten)
+  }
+
   _ = send(stitcher.unwritten + "\n", write)
 }
 
@@ -99,6 +105,12 @@ fn Stitcher.add_object(
       :column(column) => values[column].add_json(edit @unwritten)
       :joined(child_part, inner) => @add_object(row, child_part, inner, depth, write)
       :listed(query, inner) => @add_list(children(@plan, @answers, query, row), inner, depth, write)
+      :path(child_part, column) => if row[child_part] is some(child) {
+        child[column].add_json(edit @unwritten)
+      } else {
+        @unwritten.add("null")
+      }
+      :totalled(query) => total_for(@plan, @answers, query, row).add_json(edit @unwritten)
     }
   }
 
@@ -112,4 +124,13 @@ fn children(plan: Plan, answers: [Answer], query: Size, row: FlatRow) -> [FlatRo
   parent = plan.queries[query].parent else panic("only the top level has no parent")
   key = execution.key_in(row, parent) else return []
   answers[query].lists.get(key) else panic("a query has a list for each of its parents")
+}
+
+fn total_for(plan: Plan, answers: [Answer], query: Size, row: FlatRow) -> Value {
+  claim result == Fetched { plan, answers }.total(row, query)
+
+  parent = plan.queries[query].parent else panic("only the top level has no parent")
+  total = plan.queries[query].total else panic("a totalled member's query has a total")
+  key = execution.key_in(row, parent) else return total.of_nothing()
+  answers[query].totals.get(key) else panic("a query has a total for each of its parents")
 }

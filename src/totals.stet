@@ -1,4 +1,5 @@
 // Sums up a list of rows as one value, a row at a time.
+import ./schema { Table }
 import ./values { Row, Value, number_of, precedes }
 
 pub type Function = count | sum | min | max
@@ -35,4 +36,8 @@ pub fn Total.add(self, edit so_far: Value, row: Row) {
     :min => if so_far is :null or value.is_before(so_far) { so_far = value }
     :max => if so_far is :null or so_far.is_before(value) { so_far = value }
   }
+}
+
+pub fn Total.spell(self, source: Table) -> Text {
+  if @function is :count { "count()" } else { "{@function.name}({source.columns[@column].name})" }
 }

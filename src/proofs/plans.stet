@@ -6,6 +6,7 @@ spec fn has_only_grown(earlier: [FlatQuery], later: [FlatQuery]) -> Bool {
   earlier.size <= later.size and every number, query in earlier {
     identical(later[number].source, query.source)
       and later[number].parent == query.parent
+      and later[number].total == query.total
       and query.joins.size <= later[number].joins.size
       and every i, join in query.joins { identical(later[number].joins[i], join) }
   }
@@ -23,7 +24,7 @@ proof fn stays_planned(
 
   :children(_, children) = content else return
   match origin {
-    :column(_) => {}
+    :column(_) | :path(_, _) | :totalled(_) => {}
     :listed(query, inner) => stay_planned(children, inner, Place { query, part: 0 }, earlier, later)
     :joined(part, inner) =>
       stay_planned(children, inner, Place { query: place.query, part }, earlier, later)
