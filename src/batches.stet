@@ -144,14 +144,12 @@ pub fn Batch.finish(take self) -> Map<Value, List<Candidate>> {
   finished
 }
 
-// Returns each parent's total of the rows that it gets.
-pub fn Batch.finish_totals(take self, total: Total) -> Map<Value, Value> {
-  require @total is none or @total == total
+pub fn Batch.finish_totals(take self) -> Map<Value, Value> { take @totals }
 
-  if @total is not none { return take @totals }
-
+// Returns the total of each parent's rows.
+pub fn totals_of(lists: Map<Value, List<Candidate>>, total: Total) -> Map<Value, Value> {
   var totals = Map<Value, Value>()
-  for key, kept in @finish() {
+  for key, kept in lists {
     var so_far = total.of_nothing()
     for candidate in kept { total.add(edit so_far, candidate.row) }
     totals[key] = so_far

@@ -39,7 +39,7 @@ test "each parent's total is that of its own first rows, whether or not they're 
     _ = batch.offer([:int(id), :int(comment.post), author, :text("")])
   }
 
-  found = batch.finish_totals(total)
+  found = if running is none { totals_of(batch.finish(), total) } else { batch.finish_totals() }
   expect found.size == 3
   for post in [0, 1, 9] {
     matching = comments.filter(each => each.post == post and each.body != 2)

@@ -1,8 +1,10 @@
 // Runs a plan's flat queries.
 import ./batches { Batch, children_among, rows_of }
 import ./costs { Estimate, Fallback }
+import ./filters { Filter }
 import ./plans { FlatQuery, Join, Parent, Plan }
 import ./reading { read_cheapest, read_rows }
+import ./related { Related, related_at }
 import ./requests { Selection, is_selected }
 import ./routes
 import ./schema { Schema }
@@ -29,7 +31,11 @@ pub data Report {
   estimates: List<Estimate>,  // The first is for the route that it tried first.
   fallback: Fallback?,        // if it gave up on that one
   rows_read: Int,             // along the route that it finished
+  inner: Reports = Map(),
 }
+
+// The reports on the totals that a query needed, by where each is written.
+pub type Reports = Map<Size, Report>
 
 pub spec fn has_key(answer: Answer, query: FlatQuery, key: Value) -> Bool {
   if query.total is none { answer.lists.has(key) } else { answer.totals.has(key) }
@@ -127,6 +133,10 @@ fn parent_keys(parents: Map<Value, List<FlatRow>>, parent: Parent) -> List<Value
 
   var keys = List<Value>()
   for _, rows in parents { keys.append(rows.filter_map(row => key_in(row, parent))) }
+  ascending(keys)
+}
+
+fn ascending(take keys: List<Value>) -> List<Value> {
   keys.sort_with((a, b) => a.is_before(b))
   keys.dedup()
   keys
@@ -153,9 +163,9 @@ fn run_query(edit database: Store, declared: Schema, query: FlatQuery, keys: [Va
     return run_total(edit database, declared, selection, parent_column, keys, total)
   }
 
-  (batch, report) = fill_batch(edit database, declared, selection, parent_column, keys, none)
+  var (batch, report) = select(edit database, declared, selection, parent_column, keys, none)
   seen = batch.rows
-  lists = join_lists(edit database, declared, query.joins, batch.finish())
+  lists = join_lists(edit database, declared, query.joins, batch.finish(), edit report.inner)
   Answer { lists, seen, report }
 }
 
@@ -167,10 +177,130 @@ fn run_total(
   keys: [Value],
   total: Total,
 ) -> Answer {
-  running: Total? = if selection.limit is none { total } else { none }
-  (batch, report) = fill_batch(edit database, declared, selection, parent_column, keys, running)
+  if selection.limit is none {
+    (batch, report) = select(edit database, declared, selection, parent_column, keys, total)
+    seen = batch.rows
+    return Answer { totals: batch.finish_totals(), seen, report }
+  }
+
+  // An argument that's a path or a total is the last column, and can wait for the limit.
+  argument = related_at(selection, declared, total.column)
+  var first_rows = copy selection
+  if argument is not none { _ = first_rows.related.pop() }
+  var (batch, report) = select(edit database, declared, first_rows, parent_column, keys, none)
   seen = batch.rows
-  Answer { totals: batch.finish_totals(total), seen, report }
+  var kept = batch.finish()
+  if argument is some(last) {
+    add_argument(edit database, declared, last.value, edit kept, edit report.inner)
+  }
+
+  Answer { totals: batches.totals_of(kept, total), seen, report }
+}
+
+fn add_argument(
+  edit database: Store,
+  declared: Schema,
+  argument: Related,
+  edit kept: Map<Value, List<Candidate>>,
+  edit reports: Reports,
+) {
+  link = argument.relation.parent_column
+  var links = List<Value>()
+  for _, candidates in kept {
+    links.append(candidates.map(candidate => candidate.row[link]))
+  }
+
+  found = related_values(edit database, declared, argument, links, edit reports)
+  for _, edit candidates in kept {
+    for edit candidate in candidates { candidate.row.push(found[candidate.row[link]]) }
+  }
+}
+
+// Runs the flat query for a selection, and those for the totals that it uses.
+fn select(
+  edit database: Store,
+  declared: Schema,
+  selection: Selection,
+  parent_column: Size?,
+  keys: [Value],
+  total: Total?,
+) -> (Batch, Report) {
+  if selection.related.is_empty() {
+    return fill_batch(edit database, declared, selection, parent_column, keys, total)
+  }
+
+  // A total takes one query for all the rows that need it, so those are gathered first. No limit
+  // can apply until it's known which of them pass.
+  screened = Selection { table: selection.table, filter: own_conditions(selection, declared) }
+  var (gathered, report) = fill_batch(edit database, declared, screened, parent_column, keys, none)
+  var rows = all_rows(gathered.finish())
+  add_related(edit database, declared, selection, edit rows, edit report.inner)
+
+  var batch = Batch.new(selection, parent_column, keys, total)
+  for row in take rows { _ = batch.offer(row) }
+  (batch, report)
+}
+
+fn own_conditions(selection: Selection, declared: Schema) -> Filter {
+  selection.filter.screen(declared.tables[selection.table].columns.map(_ => true))
+}
+
+fn all_rows(take lists: Map<Value, List<Candidate>>) -> List<Row> {
+  var rows = List<Row>()
+  for _, candidates in take lists {
+    for candidate in take candidates { rows.push(take candidate.row) }
+  }
+
+  rows
+}
+
+// Gives each row the selection's paths and totals.
+fn add_related(
+  edit database: Store,
+  declared: Schema,
+  selection: Selection,
+  edit rows: [Row],
+  edit reports: Reports,
+) {
+  for wanted in selection.related {
+    link = wanted.relation.parent_column
+    found = related_values(
+      edit database,
+      declared,
+      wanted.value,
+      rows.map(row => row[link]),
+      edit reports,
+    )
+    for edit row in rows { row.push(found[row[link]]) }
+  }
+}
+
+// Returns a path's or total's value for each of the values by which rows link to it.
+fn related_values(
+  edit database: Store,
+  declared: Schema,
+  wanted: Related,
+  take links: List<Value>,
+  edit reports: Reports,
+) -> Map<Value, Value> {
+  links.retain(link => link is not :null)
+  keys = ascending(links)
+  match wanted.ending {
+    :column(column) => {
+      children = single_children(edit database, declared, wanted.selection, keys, edit reports)
+      var found =
+        Map.of(keys, key => (key, children.get(key).map(child => child[column]) else :null))
+      found[:null] = :null
+      found
+    }
+    :total(total) => {
+      parent_column = wanted.relation.child_column
+      var answer = run_total(edit database, declared, wanted.selection, parent_column, keys, total)
+      reports[wanted.offset] = take answer.report
+      answer.totals[:null] = total.of_nothing()
+      take answer.totals
+    }
+  }
 }
 
 // Chooses a route through the selection's table, and reads it.
@@ -213,6 +343,7 @@ fn join_lists(
   declared: Schema,
   joins: [Join],
   take kept: Map<Value, List<Candidate>>,
+  edit reports: Reports,
 ) -> Map<Value, List<FlatRow>> {
   claim if succeeds {
     every key: Value { result.has(key) == (old kept).has(key) }
@@ -227,7 +358,8 @@ fn join_lists(
   var lists = Map<Value, List<FlatRow>>()
   for key, candidates in take kept { lists[key] = unjoined(candidates) }
   for join in joins {
-    found = single_children(edit database, declared, join, parent_keys(lists, join.parent))
+    keys = parent_keys(lists, join.parent)
+    found = single_children(edit database, declared, join.source.selection, keys, edit reports)
     for _, edit rows in lists { add_children(edit rows, join.parent, found) }
   }
 
@@ -246,14 +378,23 @@ fn unjoined(take candidates: List<Candidate>) -> List<FlatRow> {
 fn single_children(
   edit database: Store,
   declared: Schema,
-  join: Join,
+  selection: Selection,
   keys: [Value],
+  edit reports: Reports,
 ) -> Map<Value, Frozen<Row>> {
-  selection = join.source.selection
-  var found = Map<Value, Frozen<Row>>()
+  source = declared.tables[selection.table]
+  screen = own_conditions(selection, declared)
+  var rows = List<Row>()
   for key in keys {
-    child = tables.get(edit database, declared.tables[selection.table], key.key()) else continue
-    if selection.limit != 0 and selection.filter.accepts(child) { found[key] = Frozen.of(child) }
+    child = tables.get(edit database, source, key.key()) else continue
+    if selection.limit != 0 and screen.accepts(child) { rows.push(child) }
+  }
+
+  add_related(edit database, declared, selection, edit rows, edit reports)
+  var found = Map<Value, Frozen<Row>>()
+  for child in take rows {
+    key = child[source.key]
+    if selection.filter.accepts(child) { found[key] = Frozen.of(child) }
   }
 
   found

@@ -3,6 +3,7 @@ import ./costs { Estimate, Fallback }
 import ./execution { Answer }
 import ./filters { Filter }
 import ./plans { FlatQuery, Join, Parent, Plan }
+import ./related
 import ./requests { Selection }
 import ./schema { Schema, Table }
 
@@ -18,7 +19,7 @@ pub fn describe(plan: Plan, answers: [Answer], declared: Schema) -> Text {
 
 fn query_lines(query: FlatQuery, answer: Answer, plan: Plan, declared: Schema) -> List<Text> {
   selection = query.source.selection
-  source = declared.tables[selection.table]
+  source = related.widened(selection, declared)
   report = answer.report
   var lines: List<Text> = ["from {source.name}"]
   if query.parent is some(parent) {
@@ -34,7 +35,10 @@ fn query_lines(query: FlatQuery, answer: Answer, plan: Plan, declared: Schema) -
     lines.push(if query.parent is none { "limit {limit}" } else { "limit {limit} for each parent" })
   }
 
-  if query.total is some(total) { lines.push("total {total.spell(source)}") }
+  if query.total is some(total) {
+    lines.push("total {total.spell(source.columns[total.column].name)}")
+  }
+
   for join in query.joins { lines.push(join_line(join, plan, declared)) }
   for rank, estimate in report.estimates {
     lines.push(verdict_on(route_of(estimate, source), rank, report.fallback))
@@ -72,7 +76,7 @@ fn order_of(selection: Selection, source: Table) -> Text {
 
 fn join_line(join: Join, plan: Plan, declared: Schema) -> Text {
   selection = join.source.selection
-  source = declared.tables[selection.table]
+  source = related.widened(selection, declared)
   var line =
     "join {join.source.path}: seek {source.name} on {condition_for(join.parent, plan, declared)}"
   if selection.filter != :all_of([]) { line.add(" where {selection.filter.spell(source)}") }

@@ -1,8 +1,10 @@
 // Conditions on a row, and the language that they're written in.
 import json
 import scan { Scanner }
-import ./schema { Column, Table }
-import ./syntax { eat_keyword, next_offset, read_name }
+import ./related
+import ./requests { Selection }
+import ./schema { Column, Schema, Table }
+import ./syntax { eat_keyword, next_offset }
 import ./values { Row, Value, precedes }
 
 // A symbol comes before any other that it starts with, so that the parser can try them in order.
@@ -75,33 +77,57 @@ pub fn Filter.conditions(self) -> List<Filter> {
   if self is :all_of(parts) { parts.flat_map(part => part.conditions()) } else { [self] }
 }
 
-// Reads a filter on the rows of `source`. `not` binds tighter than `and`, and that than `or`.
-pub fn read(edit input: Scanner, source: Table) -> Filter {
-  var choices: List<Filter> = [read_all_of(edit input, source)]
-  while eat_keyword(edit input, "or") { choices.push(read_all_of(edit input, source)) }
+// Returns the conditions that can be tested while only some columns are known.
+pub fn Filter.screen(self, is_known: [Bool]) -> Filter {
+  if self is :all_of(parts) { return :all_of(parts.map(part => part.screen(is_known))) }
+  if @uses_only(is_known) { self } else { :all_of([]) }
+}
+
+fn Filter.uses_only(self, is_known: [Bool]) -> Bool {
+  match self {
+    :compare(column, _, _) | :one_of(column, _) => is_known.get(column) == true
+    :negation(inner) => inner.uses_only(is_known)
+    :all_of(parts) | :any_of(parts) => parts.all(part => part.uses_only(is_known))
+  }
+}
+
+// Reads a filter for `selection`, which gets a column for each path and total in it.
+// `not` binds tighter than `and`, and that than `or`.
+pub fn read(edit input: Scanner, declared: Schema, edit selection: Selection) -> Filter {
+  var choices: List<Filter> = [read_all_of(edit input, declared, edit selection)]
+  while eat_keyword(edit input, "or") {
+    choices.push(read_all_of(edit input, declared, edit selection))
+  }
+
   if choices.size == 1 { choices.remove(0) } else { :any_of(choices) }
 }
 
-fn read_all_of(edit input: Scanner, source: Table) -> Filter {
-  var parts: List<Filter> = [read_term(edit input, source)]
-  while eat_keyword(edit input, "and") { parts.push(read_term(edit input, source)) }
+fn read_all_of(edit input: Scanner, declared: Schema, edit selection: Selection) -> Filter {
+  var parts: List<Filter> = [read_term(edit input, declared, edit selection)]
+  while eat_keyword(edit input, "and") {
+    parts.push(read_term(edit input, declared, edit selection))
+  }
+
   if parts.size == 1 { parts.remove(0) } else { :all_of(parts) }
 }
 
-fn read_term(edit input: Scanner, source: Table) -> Filter {
+fn read_term(edit input: Scanner, declared: Schema, edit selection: Selection) -> Filter {
   max_depth syntax.max_nesting
 
-  if eat_keyword(edit input, "not") { return :negation(read_term(edit input, source)) }
-  if not input.eat_token("(") { return read_comparison(edit input, source) }
+  if eat_keyword(edit input, "not") {
+    return :negation(read_term(edit input, declared, edit selection))
+  }
 
-  inner = read(edit input, source)
+  if not input.eat_token("(") { return read_comparison(edit input, declared, edit selection) }
+
+  inner = read(edit input, declared, edit selection)
   input.expect_token(")")
   inner
 }
 
-fn read_comparison(edit input: Scanner, source: Table) -> Filter {
-  number = schema.column_named(source, read_name(edit input, "a column"), input)
-  column = source.columns[number]
+fn read_comparison(edit input: Scanner, declared: Schema, edit selection: Selection) -> Filter {
+  number = related.read_column(edit input, declared, edit selection)
+  column = related.column_at(selection, declared, number)
   if eat_keyword(edit input, "in") { return :one_of(number, read_values(edit input, column)) }
 
   for operator in Operator.all {

@@ -1,10 +1,10 @@
-fn people() -> Table {
-  schema.parse(`table people { key id: int, name: text?, admin: bool }`).tables[0]
+fn people() -> Schema {
+  schema.parse(`table people { key id: int, name: text?, admin: bool }`)
 }
 
 fn parse(text: Str) -> Filter {
-  var input = syntax.scanner(text)
-  filter = read(edit input, people())
+  var input = syntax.scanner(text), selection = Selection { table: 0 }
+  filter = read(edit input, people(), edit selection)
   input.expect_end()
   filter
 }
@@ -65,11 +65,17 @@ test "nested conjunctions are flattened" {
     == [parse("admin"), parse("id > 1"), parse("id < 5 or id = 9")]
 }
 
+test "a screen has just the conditions whose columns are all known" {
+  filter = parse(`id > 1 and not admin and (id < 5 and (id = 2 or admin)) and name in ("a")`)
+  expect filter.screen([true, true]).conditions()
+    == parse(`id > 1 and id < 5 and name in ("a")`).conditions()
+}
+
 test "a filter that's nested too deeply is refused" {
   expect parse("(".repeat(10_000)) fails TooDeep {}
 }
 
 test "a filter is written as it was read" {
   text = `(id < 2 and not admin = true) or not (name in ("\n", null) or id != -1)`
-  expect parse(text).spell(people()) == text
+  expect parse(text).spell(people().tables[0]) == text
 }

@@ -2,40 +2,130 @@
 //
 //     author.country
 //     posts(where not draft).sum(likes)
+//
+// A selection has a column for each one that it uses, after those of its table. So filters, orders
+// and totals needn't know which kind of column they have.
 import scan { Scanner }
-import ./schema { Cardinality, Table }
+import ./requests { Selection }
+import ./schema { Cardinality, Column, Relation, Schema, Table }
 import ./syntax { Name, next_offset, read_name }
 import ./totals { Function, Total }
+
+pub data Related {
+  column: Column,  // Its name leaves out what's in the relations' parentheses.
+  offset: Size,    // where it's written, which tells it from another that's the same
+  relation: Relation,
+  selection: Selection,
+  ending: Ending,
+}
 
 // What follows the dot, which is a column for a single child and a total for a list.
 pub type Ending = column(Size) | total(Total)
 
+// Returns the path or total that a column holds, or none for one of the table's own.
+pub fn related_at(selection: Selection, declared: Schema, column: Size) -> Frozen<Related>? {
+  width = declared.tables[selection.table].columns.size
+  if column < width { none } else { selection.related[column - width] }
+}
+
+pub fn column_at(selection: Selection, declared: Schema, column: Size) -> Column {
+  related_at(selection, declared, column)?.column
+    else declared.tables[selection.table].columns[column]
+}
+
+// Returns the selection's table, with a column for each of its paths and totals.
+pub fn widened(selection: Selection, declared: Schema) -> Table {
+  source = declared.tables[selection.table]
+  Table { ..source, columns: source.columns + selection.related.map(each => each.column) }
+}
+
 // This names a field that has no label.
-pub fn Ending.last_name(self, source: Table) -> Text {
+pub fn Ending.last_name(self, selection: Selection, declared: Schema) -> Text {
   match self {
-    :column(column) => source.columns[column].name
     :total(total) => total.function.name
+    :column(column) => match related_at(selection, declared, column) {
+      some(next) => next.ending.last_name(next.selection, declared)
+      none => column_at(selection, declared, column).name
+    }
   }
 }
 
-// Reads what follows the dot after `name`, whose rows are in `source`.
+fn Ending.as_column(self, relation: Relation, selection: Selection, declared: Schema) -> Column {
+  match self {
+    :column(column) => {
+      last = column_at(selection, declared, column)
+      Column { name: "{relation.name}.{last.name}", kind: last.kind, is_optional: true }
+    }
+    :total(total) => {
+      argument = column_at(selection, declared, total.column)
+      Column {
+        name: "{relation.name}.{total.spell(argument.name)}",
+        kind: if total.function is :count { :int } else { argument.kind },
+        is_optional: total.function is :min | :max,
+      }
+    }
+  }
+}
+
+// Reads a column, a path or a total, and returns the number of the selection's column for it.
+pub fn read_column(edit input: Scanner, declared: Schema, edit selection: Selection) -> Size {
+  name = read_name(edit input, "a column")
+  read_rest(edit input, declared, edit selection, name)
+}
+
+fn read_rest(edit input: Scanner, declared: Schema, edit selection: Selection, name: Name) -> Size {
+  source = declared.tables[selection.table]
+  relation = source.find_relation(name.text) else return schema.column_named(source, name, input)
+  request = requests.read_request(
+    edit input,
+    declared,
+    name,
+    relation.child_table,
+    relation.cardinality,
+    needs_ending: true,
+  )
+
+  ending = request.ending else panic("it was needed")
+  selection.related.push(Frozen.of(Related {
+    column: ending.as_column(relation, request.selection, declared),
+    offset: name.offset,
+    relation,
+    selection: take request.selection,
+    ending,
+  }))
+
+  source.columns.size + selection.related.size - 1
+}
+
+// Reads the dot after `name` and its selection, and what follows that.
 pub fn read_ending(
   edit input: Scanner,
-  source: Table,
+  declared: Schema,
+  edit selection: Selection,
   name: Name,
   cardinality: Cardinality,
 ) -> Ending {
+  refuse_braces(edit input)
+  if not input.eat_token(".") {
+    fail input.error_at(
+      name.offset,
+      "{name.text} is a relation, so it needs a dot and a column or a total",
+    )
+  }
+
   word = read_name(edit input, "a column or a total")
   function = if input.skip_to_token() == '(' { Function.from_name(word.text) } else { none }
-  ending: Ending = match (cardinality, function) {
-    (:many, some(called)) => :total(read_total(edit input, source, called))
-    (:many, none) => fail input.error_at(
+  ending: Ending = if cardinality is :many {
+    called = function else fail input.error_at(
       name.offset,
       "a path can't go through the list {name.text}, which takes count(), sum(), min() or max()",
     )
-    (:one, some(_)) =>
-      fail input.error_at(name.offset, "{name.text} is a single child, and only a list has a total")
-    (:one, none) => :column(schema.column_named(source, word, input))
+    :total(read_total(edit input, declared, edit selection, called))
+  } else if function is none
+      or declared.tables[selection.table].find_relation(word.text) is not none {
+    :column(read_rest(edit input, declared, edit selection, word))
+  } else {
+    fail input.error_at(name.offset, "{name.text} is a single child, and only a list has a total")
   }
 
   refuse_braces(edit input)
@@ -46,16 +136,21 @@ fn refuse_braces(edit input: Scanner) {
   if input.skip_to_token() == '{' { fail input.error("a path or a total can't have braces") }
 }
 
-fn read_total(edit input: Scanner, source: Table, function: Function) -> Total {
+fn read_total(
+  edit input: Scanner,
+  declared: Schema,
+  edit selection: Selection,
+  function: Function,
+) -> Total {
   input.expect_token("(")
   offset = next_offset(edit input)
   column = if function is :count {
-    source.key
+    declared.tables[selection.table].key
   } else {
-    schema.column_named(source, read_name(edit input, "a column"), input)
+    read_column(edit input, declared, edit selection)
   }
 
-  argument = source.columns[column]
+  argument = column_at(selection, declared, column)
   if function is :sum and argument.kind is not :int {
     fail input.error_at(offset, "sum adds ints, but {argument.name} is a {argument.kind.name}")
   }

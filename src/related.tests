@@ -34,6 +34,7 @@ fn answer_to(request: Str) -> Text { json.normalize(printed(request)) }
 test "a whole request may be a total" {
   for (request, expected) in [
     (`posts(where draft).count()`, "2"),
+    (`posts(where comments.count() = 0 or author.country = null).count()`, "3"),
     (`posts.sum(likes)`, "9223372036854775823"),
     (`posts(order by likes limit 4).sum(likes)`, "4"),
     (`posts(limit 0).sum(likes)`, "0"),
@@ -53,15 +54,129 @@ test "a field may be a total or a path, and takes its last name" {
     == `[{"name":"Grace","uk":null},{"name":null,"uk":null},{"name":"Alan","uk":4}]`
 }
 
+test "totals may be of totals, and of the rows that a limit keeps" {
+  request = `authors { name posts.count() wrote: comments.count() got: `
+    + `posts.sum(comments.count()) posts.sum(likes) recent: posts(order by published desc `
+    + `limit 2).sum(likes) last: posts(where not draft).max(published) least: `
+    + `posts.min(likes) }`
+  expect printed(request).lines() == [
+    `[`,
+    `  {"name": "Ada", "count": 3, "wrote": 2, "got": 3, "sum": 12, `
+      + `"recent": 7, "last": "2026-07-21", "least": 5},`,
+    `  {"name": "Grace", "count": 2, "wrote": 2, "got": 2, "sum": 9223372036854775810, `
+      + `"recent": 9223372036854775810, "last": "2026-02-14", "least": 3},`,
+    `  {"name": "Edsger", "count": 0, "wrote": 1, "got": 0, "sum": 0, `
+      + `"recent": 0, "last": null, "least": null},`,
+    `  {"name": "Alan", "count": 1, "wrote": 0, "got": 0, "sum": 0, `
+      + `"recent": 0, "last": null, "least": null}`,
+    `]`,
+  ]
+}
+
+test "a filter on a path keeps or drops the row before the limit applies" {
+  request = `posts(where author.country = "UK" and not draft order by published desc limit 2) { `
+    + `title author.name }`
+  expect printed(request).lines()
+    == [`[`, `  {"title": "Note G", "name": "Ada"},`, `  {"title": "Engines", "name": "Ada"}`, `]`]
+}
+
+test "every level may filter and sort by totals" {
+  request = `authors(where posts.count() > 0 order by posts.sum(likes) desc) { name top: `
+    + `posts(where comments.count() > 0 order by comments.count() desc limit 2) { title `
+    + `comments.count() } }`
+  expect printed(request).lines() == [
+    `[`,
+    `  {"name": "Grace", "top": [`,
+    `    {"title": "Compilers", "count": 1},`,
+    `    {"title": "Moths", "count": 1}`,
+    `  ]},`,
+    `  {"name": "Ada", "top": [`,
+    `    {"title": "Note G", "count": 2},`,
+    `    {"title": "Looms", "count": 1}`,
+    `  ]},`,
+    `  {"name": "Alan", "top": []}`,
+    `]`,
+  ]
+}
+
+test "a path is null if a child on the way would be" {
+  request = `comments(where not post.draft order by post.author.name) { id to: post.author.name `
+    + `author.posts.count() uk: author(where country = "UK").name }`
+  expect printed(request).lines() == [
+    `[`,
+    `  {"id": 104, "to": null, "count": 3, "uk": "Ada"},`,
+    `  {"id": 100, "to": "Ada", "count": 2, "uk": null},`,
+    `  {"id": 101, "to": "Ada", "count": null, "uk": null},`,
+    `  {"id": 103, "to": "Ada", "count": 2, "uk": null},`,
+    `  {"id": 102, "to": "Grace", "count": 0, "uk": null}`,
+    `]`,
+  ]
+}
+
+test "a sum is compared and ordered exactly, even beyond an int's range" {
+  expect answer_to(`authors(where posts.sum(likes) > 9223372036854775807) { id }`) == `[{"id":2}]`
+  expect answer_to(`authors(where posts.sum(likes) in (0, 9223372036854775807)) { id }`)
+    == `[{"id":3},{"id":4}]`
+  expect printed(`authors.max(posts.sum(author.posts.sum(likes)))`) == "18446744073709551620\n"
+}
+
+test "the names of totals can still name columns and relations" {
+  schema_text = `table count { key count: int, min: int?, many sum: count.min = count`
+    + ` one max: count.count = min }`
+  rows = `{"put": "count", "row": {"count": 1}}`
+    + "\n"
+    + `{"put": "count", "row": {"count": 2, "min": 1}}`
+  for (request, expected) in [
+    (`count.count()`, `2`),
+    (`count { min sum.sum(count) }`, `[{"min":null,"sum":2},{"min":1,"sum":0}]`),
+    (`count(where max.count = 1) { max.min max.sum().count() }`, `[{"count":1,"min":null}]`),
+    (`count.max(max.sum(limit 1).max(max.count))`, `1`),
+  ] {
+    expect json.normalize(output_of(schema_text, rows, request)) == expected
+  }
+}
+
+test "paths and totals count toward the limit on nesting" {
+  // Each request has a table, a relation, and so many pairs of relations.
+  (start, opening, middle, closing, end) = each(
+    (`posts { `, `author { posts(limit 1) { `, `author.id`, ` } }`, ` }`),
+    (`posts.max(`, `author.posts.max(`, `author.id`, `)`, `)`),
+    (`posts(where `, `author.posts(where `, `author.id`, ` > 0).count()`, ` > 0)`),
+    (`posts(order by `, `author.posts(order by `, `author.id`, ` limit 1).count()`, `)`),
+  )
+
+  (before, after) = (start + opening.repeat(249), closing.repeat(249) + end)
+  expect json.normalize(printed(before + middle + after)) != ""
+  expect printed(before + `author.posts.count()` + after) fails TooDeep {}
+}
+
 test "a mistake is named, with its place" {
   through_posts =
     "a path can't go through the list posts, which takes count(), sum(), min() or max()"
   for (request, expected) in [
     (`authors { posts.title }`, "11: {through_posts}"),
+    (`authors(where posts.title = "Looms") { name }`, "15: {through_posts}"),
+    (`comments(order by author.posts.author.name)`, "26: {through_posts}"),
     (`posts.count`, "1: {through_posts}"),
     (`posts { author.count() }`, "9: author is a single child, and only a list has a total"),
     (`posts.sum(title)`, "11: sum adds ints, but title is a text"),
     (`posts.sum(draft)`, "11: sum adds ints, but draft is a bool"),
+    (
+      `posts.sum(comments.max(author.name))`,
+      "11: sum adds ints, but comments.max(author.name) is a text",
+    ),
+    (`posts(where author.name = 1)`, "27: expected a value of type text for author.name"),
+    (`authors(where posts.count() = "1")`, "31: expected a value of type int for posts.count()"),
+    (
+      `authors(where posts.sum(id) < 9223372036854775808)`,
+      "31: expected a value of type int for posts.sum(id)",
+    ),
+    (`authors(where posts.count())`, "28: expected a comparison, such as = or <"),
+    (
+      `comments { post.author }`,
+      "17: author is a relation, so it needs a dot and a column or a total",
+    ),
+    (`comments { post.author { id } }`, "24: a path or a total can't have braces"),
     (`posts.count() { id }`, "15: a path or a total can't have braces"),
     (`posts { author.name { id } }`, "21: a path or a total can't have braces"),
     (`posts { author.age }`, "16: authors has no column age"),

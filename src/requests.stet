@@ -6,7 +6,7 @@
 //     }
 import scan { Scanner }
 import ./filters { Filter, passes }
-import ./related { Ending }
+import ./related { Ending, Related }
 import ./schema { Cardinality, Relation, Schema, Table }
 import ./storage/trees { Direction }
 import ./syntax { Name, eat_keyword, next_offset, read_name }
@@ -18,7 +18,13 @@ part proofs/requests
 pub data OrderTerm { column: Size, direction: Direction }
 
 // Which rows of a table each parent gets. The order ends with the table's key, so no rows tie.
-pub data Selection { table: Size, filter: Filter, order: List<OrderTerm>, limit: Size? }
+pub data Selection {
+  table: Size,
+  filter: Filter = :all_of([]),
+  order: List<OrderTerm> = [],
+  limit: Size? = none,
+  related: List<Frozen<Related>> = [],  // the columns that follow the table's own
+}
 
 // `chosen` is what filtering `rows`, sorting them and applying the limit would give.
 pub spec fn is_selected(chosen: [Row], rows: [Row], selection: Selection) -> Bool {
@@ -101,19 +107,20 @@ pub fn parse(text: Str, declared: Schema) -> Request {
 }
 
 // Reads what follows the name of a table or a relation, whose rows are in the table `number`.
-fn read_request(
+pub fn read_request(
   edit input: Scanner,
   declared: Schema,
   name: Name,
   number: Size,
   cardinality: Cardinality,
+  needs_ending: Bool = false,
 ) -> Request {
   max_depth syntax.max_nesting
 
   source = declared.tables[number]
-  selection = read_selection(edit input, source, number)
-  if input.eat_token(".") {
-    ending = related.read_ending(edit input, source, name, cardinality)
+  var selection = read_selection(edit input, declared, number)
+  if needs_ending or input.skip_to_token() == '.' {
+    ending = related.read_ending(edit input, declared, edit selection, name, cardinality)
     return Request { selection, ending }
   }
 
@@ -150,11 +157,11 @@ fn read_field(edit input: Scanner, declared: Schema, source: Table) -> Field {
     return Field { name: label.text, content: :column(column) }
   }
 
-  relation = source.relations.first_where(each => each.name == name.text)
+  relation = source.find_relation(name.text)
     else fail input.error_at(name.offset, "{source.name} has no column or relation {name.text}")
   children = read_request(edit input, declared, name, relation.child_table, relation.cardinality)
   field_name: Text = if not is_labelled and children.ending is some(ending) {
-    ending.last_name(declared.tables[relation.child_table])
+    ending.last_name(children.selection, declared)
   } else {
     label.text
   }
@@ -162,29 +169,34 @@ fn read_field(edit input: Scanner, declared: Schema, source: Table) -> Field {
   Field { name: field_name, content: :children(relation, children) }
 }
 
-fn read_selection(edit input: Scanner, source: Table, number: Size) -> Selection {
-  var filter = Filter.all_of([]), order = List<OrderTerm>(), limit: Size? = none
+fn read_selection(edit input: Scanner, declared: Schema, number: Size) -> Selection {
+  var selection = Selection { table: number }, order = List<OrderTerm>()
   if input.eat_token("(") {
-    if eat_keyword(edit input, "where") { filter = filters.read(edit input, source) }
-    if eat_keyword(edit input, "order") { order = read_order(edit input, source) }
-    if eat_keyword(edit input, "limit") { limit = read_limit(edit input) }
+    if eat_keyword(edit input, "where") {
+      selection.filter = filters.read(edit input, declared, edit selection)
+    }
+
+    if eat_keyword(edit input, "order") { order = read_order(edit input, declared, edit selection) }
+    if eat_keyword(edit input, "limit") { selection.limit = read_limit(edit input) }
     if not input.eat_token(")") {
       fail input.error("expected where, order by and limit, in that order, or )")
     }
   }
 
-  Selection { table: number, filter, order: ending_with_key(order, source.key), limit }
+  selection.order = ending_with_key(order, declared.tables[number].key)
+  selection
 }
 
-fn read_order(edit input: Scanner, source: Table) -> List<OrderTerm> {
+fn read_order(edit input: Scanner, declared: Schema, edit selection: Selection) -> List<OrderTerm> {
   if not eat_keyword(edit input, "by") { fail input.error("expected by") }
 
   var order = List<OrderTerm>()
   loop {
-    name = read_name(edit input, "a column")
-    column = schema.column_named(source, name, input)
+    offset = next_offset(edit input)
+    column = related.read_column(edit input, declared, edit selection)
     if order.any(term => term.column == column) {
-      fail input.error_at(name.offset, "the order has {name.text} twice")
+      name = related.column_at(selection, declared, column).name
+      fail input.error_at(offset, "the order has {name} twice")
     }
 
     is_descending = not eat_keyword(edit input, "asc") and eat_keyword(edit input, "desc")

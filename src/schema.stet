@@ -38,6 +38,10 @@ pub fn Schema.find_table(self, name: Str) -> Int? { @tables.find_where(each => e
 
 pub fn Table.find_column(self, name: Str) -> Int? { @columns.find_where(each => each.name == name) }
 
+pub fn Table.find_relation(self, name: Str) -> read Relation? {
+  @relations.first_where(each => each.name == name)
+}
+
 pub fn table_named(schema: Schema, name: Name, input: Scanner) -> Size {
   schema.find_table(name.text) else fail input.error_at(name.offset, "there's no table {name.text}")
 }

@@ -1,5 +1,4 @@
 // Sums up a list of rows as one value, a row at a time.
-import ./schema { Table }
 import ./values { Row, Value, number_of, precedes }
 
 pub type Function = count | sum | min | max
@@ -38,6 +37,6 @@ pub fn Total.add(self, edit so_far: Value, row: Row) {
   }
 }
 
-pub fn Total.spell(self, source: Table) -> Text {
-  if @function is :count { "count()" } else { "{@function.name}({source.columns[@column].name})" }
+pub fn Total.spell(self, argument: Str) -> Text {
+  if @function is :count { "count()" } else { "{@function.name}({argument})" }
 }
