@@ -1,53 +1,138 @@
 // Describes the flat queries behind a result.
 import ./costs { Estimate, Fallback }
-import ./execution { Answer }
+import ./execution { Answer, Report, Reports }
 import ./filters { Filter }
-import ./plans { FlatQuery, Join, Parent, Plan }
+import ./plans { Parent, Plan, Source }
 import ./related
 import ./requests { Selection }
-import ./schema { Schema, Table }
+import ./schema { Relation, Schema, Table }
+import ./totals { Total }
+
+// Each query has a number, from 1, and comes before those for the totals that it needed.
+type Description { declared: read Schema, queries: List<List<Text>> = [] }
+
+// How some rows are related to their parents, and the number of the query that has those.
+type Link { relation: Relation, path: Text, table: Size, query: Int }
 
 pub fn describe(plan: Plan, answers: [Answer], declared: Schema) -> Text {
-  var text = "{answers.size.with_noun("flat query", "flat queries")}\n"
-  for number, query in plan.queries {
-    text.add("\nquery {number + 1}: {query.source.path}\n")
-    for line in query_lines(query, answers[number], plan, declared) { text.add("  {line}\n") }
+  var description = Description { declared }, numbers = List<Int>()
+  for index, query in plan.queries {
+    answer = answers[index]
+    link = query.parent.map(parent => link_to(parent, plan, numbers))
+    number = description.start_query(query.source, link, query.total, answer.report)
+    numbers.push(number)
+    for join in query.joins {
+      above = link_to(join.parent, plan, numbers)
+      description.add_child(
+        "join {join.source.path}: seek",
+        join.source,
+        above,
+        answer.report.inner,
+      )
+    }
+
+    var returned = Int(answer.totals.size)
+    for _, rows in answer.lists { returned += rows.size }
+    description.finish_query(number, query.source.selection, answer.report, returned)
   }
 
+  var text = "{description.queries.size.with_noun("flat query", "flat queries")}\n"
+  for lines in description.queries { text.add("\n{lines.join("\n  ")}\n") }
   text
 }
 
-fn query_lines(query: FlatQuery, answer: Answer, plan: Plan, declared: Schema) -> List<Text> {
-  selection = query.source.selection
-  source = related.widened(selection, declared)
-  report = answer.report
-  var lines: List<Text> = ["from {source.name}"]
-  if query.parent is some(parent) {
+fn link_to(parent: Parent, plan: Plan, numbers: [Int]) -> Link {
+  above = plan.source_at(parent.place)
+  Link {
+    relation: parent.relation,
+    path: above.path,
+    table: above.selection.table,
+    query: numbers[parent.place.query],
+  }
+}
+
+fn Description.add_line(edit self, number: Int, take line: Text) { @queries[number - 1].push(line) }
+
+// Says what a query was asked, and returns its number.
+fn Description.start_query(
+  edit self,
+  asked: Source,
+  link: Link?,
+  total: Total?,
+  report: Report,
+) -> Int {
+  number = @queries.size + 1
+  selection = asked.selection
+  source = related.widened(selection, @declared)
+  var lines: List<Text> = ["query {number}: {asked.path}", "from {source.name}"]
+  if link is some(above) {
     keys = report.key_count.with_noun("key", "keys")
-    lines.push(
-      "batch by {condition_for(parent, plan, declared)}, for {keys} from query {parent.place.query + 1}"
-    )
+    lines.push("batch by {above.condition(@declared)}, for {keys} from query {above.query}")
   }
 
   if selection.filter != :all_of([]) { lines.push("where {selection.filter.spell(source)}") }
   lines.push("order by {order_of(selection, source)}")
   if selection.limit is some(limit) {
-    lines.push(if query.parent is none { "limit {limit}" } else { "limit {limit} for each parent" })
+    lines.push(if link is none { "limit {limit}" } else { "limit {limit} for each parent" })
   }
 
-  if query.total is some(total) {
-    lines.push("total {total.spell(source.columns[total.column].name)}")
+  if total is some(wanted) {
+    lines.push("total {wanted.spell(source.columns[wanted.column].name)}")
   }
 
-  for join in query.joins { lines.push(join_line(join, plan, declared)) }
+  @queries.push(lines)
+  @add_related(number, asked, report.inner)
+  number
+}
+
+// Says how it read its table.
+fn Description.finish_query(
+  edit self,
+  number: Int,
+  selection: Selection,
+  report: Report,
+  returned: Int,
+) {
   for rank, estimate in report.estimates {
-    lines.push(verdict_on(route_of(estimate, source), rank, report.fallback))
+    route = route_of(estimate, @declared.tables[selection.table])
+    @add_line(number, verdict_on(route, rank, report.fallback))
   }
 
-  var returned = Int(answer.totals.size)
-  for _, rows in answer.lists { returned += rows.size }
-  lines.push("read {report.rows_read.with_noun("row", "rows")}, returned {returned}")
-  lines
+  @add_line(number, "read {report.rows_read.with_noun("row", "rows")}, returned {returned}")
+}
+
+// Says where a query gets the paths and totals of one of its selections.
+fn Description.add_related(edit self, number: Int, above: Source, reports: Reports) {
+  for wanted in above.selection.related {
+    source = Source { path: "{above.path}.{wanted.relation.name}", selection: wanted.selection }
+    link = Link {
+      relation: wanted.relation,
+      path: above.path,
+      table: above.selection.table,
+      query: number,
+    }
+
+    match wanted.ending {
+      :column(_) => @add_child("look up {source.path} in", source, link, reports)
+      :total(total) => {
+        report = reports[wanted.offset]
+        inner = @start_query(source, link, total, report)
+        @finish_query(inner, wanted.selection, report, report.key_count)
+        @add_line(number, "take {wanted.column.name} from query {inner}")
+      }
+    }
+  }
+}
+
+// Says how a query finds a single child.
+fn Description.add_child(edit self, start: Str, child: Source, link: Link, reports: Reports) {
+  selection = child.selection
+  source = related.widened(selection, @declared)
+  var line = "{start} {source.name} on {link.condition(@declared)}"
+  if selection.filter != :all_of([]) { line.add(" where {selection.filter.spell(source)}") }
+  if selection.limit is some(limit) { line.add(" limit {limit}") }
+  @add_line(link.query, line)
+  @add_related(link.query, child, reports)
 }
 
 fn verdict_on(route: Str, rank: Int, fallback: Fallback?) -> Text {
@@ -59,11 +144,10 @@ fn verdict_on(route: Str, rank: Int, fallback: Fallback?) -> Text {
   "rejected {route}"
 }
 
-fn condition_for(parent: Parent, plan: Plan, declared: Schema) -> Text {
-  above = plan.source_at(parent.place)
-  own = declared.tables[parent.relation.child_table].columns[parent.relation.child_column]
-  theirs = declared.tables[above.selection.table].columns[parent.relation.parent_column]
-  "{own.name} = {above.path}.{theirs.name}"
+fn Link.condition(self, declared: Schema) -> Text {
+  own = declared.tables[@relation.child_table].columns[@relation.child_column]
+  theirs = declared.tables[@table].columns[@relation.parent_column]
+  "{own.name} = {@path}.{theirs.name}"
 }
 
 fn order_of(selection: Selection, source: Table) -> Text {
@@ -72,16 +156,6 @@ fn order_of(selection: Selection, source: Table) -> Text {
   })
 
   terms.join(", ")
-}
-
-fn join_line(join: Join, plan: Plan, declared: Schema) -> Text {
-  selection = join.source.selection
-  source = related.widened(selection, declared)
-  var line =
-    "join {join.source.path}: seek {source.name} on {condition_for(join.parent, plan, declared)}"
-  if selection.filter != :all_of([]) { line.add(" where {selection.filter.spell(source)}") }
-  if selection.limit is some(limit) { line.add(" limit {limit}") }
-  line
 }
 
 fn route_of(estimate: Estimate, source: Table) -> Text {

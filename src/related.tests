@@ -150,6 +150,38 @@ test "paths and totals count toward the limit on nesting" {
   expect printed(before + `author.posts.count()` + after) fails TooDeep {}
 }
 
+fn plans_for(request: Str) -> Text {
+  output = output_of(likes_schema.utf8_lossy(), likes_rows, request, shows_plans: true)
+  output.cut_text("\n\n").1 else panic("the plans follow an empty line")
+}
+
+const popular_plans: [u8] = embed "../examples/popular.plans"
+const popular_request: [u8] = embed "../examples/popular.request"
+
+test "the plans have each total's query, with its route and the rows that it read" {
+  expect plans_for(popular_request.utf8_lossy()).bytes == popular_plans
+}
+
+test "each list that's written has a query, even if it's repeated or no row needs it" {
+  for (request, count) in [
+    (`posts.count()`, 1),
+    (`comments(where post.draft order by post.author.name) { author.name }`, 1),
+    (
+      `posts(where comments.count() > 0 order by comments.count()) { comments.count() comments }`,
+      5,
+    ),
+    (`posts(order by comments.count(), comments.count())`, 3),
+    (`posts(order by id, comments.count())`, 2),
+    (`posts(where id < 0 and comments.count() > 0) { comments.max(author.posts.count()) }`, 4),
+    (`posts { author(order by posts.count() limit 0) }`, 2),
+    (`authors(limit 0).sum(posts(limit 0).sum(comments.count()))`, 3),
+  ] {
+    plans = plans_for(request)
+    expect plans.starts_with("{count} flat quer")
+    expect plans.count("\nquery ") == count and plans.count("\n  read ") == count
+  }
+}
+
 test "a mistake is named, with its place" {
   through_posts =
     "a path can't go through the list posts, which takes count(), sum(), min() or max()"
