@@ -15,12 +15,12 @@ query 1: posts
 
 query 2: posts.comments
   from comments
-  batch by post_id = posts.id, for 7 keys from query 1
+  batch by post_id = posts.id, for 4 keys from query 1
   order by id
   total count()
   chose scan comments (cost 6)
-  rejected seek comments(post_id) on post_id = each key (cost 64)
-  read 6 rows, returned 7
+  rejected seek comments(post_id) on post_id = each key (cost 34)
+  read 6 rows, returned 4
 
 query 3: posts.author.posts
   from posts

@@ -84,6 +84,10 @@ pub fn Batch.has_parent(self, key: Value) -> Bool {
   if @total is none { @lists.has(key) } else { @totals.has(key) }
 }
 
+pub fn Batch.has_parent_of(self, row: Row) -> Bool {
+  @has_parent(if @parent_column is some(column) { row[column] } else { top_key })
+}
+
 // Returns whether the row passed the filter and has a parent in the batch.
 pub fn Batch.offer(edit self, take row: Row) -> Bool {
   claim identical(@selection, old @selection) and @parent_column == old @parent_column

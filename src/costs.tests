@@ -14,7 +14,7 @@ fn league() -> Store {
     "db",
     `table teams { key id: int, many games: games.team = id }`
       + `table games { key id: int, team: int, day: int, goals: int, index (team, day), index (day)`
-      + ` many season: games.team = team }`,
+      + ` many season: games.team = team, one side: teams.id = team }`,
   )
 
   var lines = ""
@@ -83,6 +83,39 @@ test "it gives up on an early stop if too few rows pass the filter" {
     ),
   ] {
     expect choice(edit database, request) == expected
+  }
+}
+
+test "a filter on a path can stop early, and a total reads just its own parents' rows" {
+  var database = league()
+  for (request, expected) in [
+    (`games(where side.id < 10 order by day desc limit 3)`, "scan games(day): 13"),
+    (
+      `games(where side.id > 99 order by day limit 5)`,
+      "scan games(day): 186, then scan games: 1000",
+    ),
+    (`games(where day = 5 and season.count() > 0)`, "seek games(day): 1"),
+    (`games(order by day desc limit 2) { season.count() }`, "seek games(team, day): 100"),
+    (`teams { games(order by day desc limit 3).sum(goals) }`, "seek games(team, day): 60"),
+    (`teams { games.count() }`, "scan games: 1000"),
+  ] {
+    expect choice(edit database, request) == expected
+  }
+}
+
+test "a total is worked out only for the rows that still need it" {
+  var database = league()
+  declared = catalog.schema_of(database)
+  for (request, expected) in [
+    (`games(where day = 5 and season.count() > 0)`, "seek games(team, day): 50"),
+    (`games(where side.id = 5 order by season.count())`, "seek games(team, day): 50"),
+    (`games(order by day limit 2).sum(season.count())`, "seek games(team, day): 100"),
+    (`games { side(where id = 5).games.count() }`, "seek games(team, day): 50"),
+    (`games(order by season.count() limit 2)`, "scan games: 1000"),
+  ] {
+    plan = plans.flatten(requests.parse(request, declared), "top")
+    reports = execution.run(edit database, declared, plan)[0].report.inner.values()
+    expect reports.map(each => summary(each.estimates[0].route, each.rows_read)) == [expected]
   }
 }
 

@@ -1,10 +1,10 @@
 // Runs a plan's flat queries.
 import ./batches { Batch, children_among, rows_of }
 import ./costs { Estimate, Fallback }
-import ./filters { Filter }
+import ./lookups { Lookups, conditions_without_totals }
 import ./plans { FlatQuery, Join, Parent, Plan }
 import ./reading { read_cheapest, read_rows }
-import ./related { Related, related_at }
+import ./related { Related, related_at, uses_totals }
 import ./requests { Selection, is_selected }
 import ./routes
 import ./schema { Schema }
@@ -225,24 +225,25 @@ fn select(
   keys: [Value],
   total: Total?,
 ) -> (Batch, Report) {
-  if selection.related.is_empty() {
+  if not uses_totals(selection) {
     return fill_batch(edit database, declared, selection, parent_column, keys, total)
   }
 
   // A total takes one query for all the rows that need it, so those are gathered first. No limit
   // can apply until it's known which of them pass.
-  screened = Selection { table: selection.table, filter: own_conditions(selection, declared) }
+  screened = Selection {
+    table: selection.table,
+    filter: conditions_without_totals(selection, declared),
+    related: selection.related,
+  }
+
   var (gathered, report) = fill_batch(edit database, declared, screened, parent_column, keys, none)
   var rows = all_rows(gathered.finish())
-  add_related(edit database, declared, selection, edit rows, edit report.inner)
+  add_totals(edit database, declared, selection, edit rows, edit report.inner)
 
   var batch = Batch.new(selection, parent_column, keys, total)
   for row in take rows { _ = batch.offer(row) }
   (batch, report)
-}
-
-fn own_conditions(selection: Selection, declared: Schema) -> Filter {
-  selection.filter.screen(declared.tables[selection.table].columns.map(_ => true))
 }
 
 fn all_rows(take lists: Map<Value, List<Candidate>>) -> List<Row> {
@@ -254,15 +255,17 @@ fn all_rows(take lists: Map<Value, List<Candidate>>) -> List<Row> {
   rows
 }
 
-// Gives each row the selection's paths and totals.
-fn add_related(
+// Fills in the columns that need a flat query, which lookups have left null.
+fn add_totals(
   edit database: Store,
   declared: Schema,
   selection: Selection,
   edit rows: [Row],
   edit reports: Reports,
 ) {
-  for wanted in selection.related {
+  width = declared.tables[selection.table].columns.size
+  for number, wanted in selection.related {
+    if not wanted.value.needs_query() { continue }
     link = wanted.relation.parent_column
     found = related_values(
       edit database,
@@ -271,7 +274,7 @@ fn add_related(
       rows.map(row => row[link]),
       edit reports,
     )
-    for edit row in rows { row.push(found[row[link]]) }
+    for edit row in rows { row[width + number] = found[row[link]] }
   }
 }
 
@@ -315,8 +318,9 @@ fn fill_batch(
   source = declared.tables[selection.table]
   choices = routes.all(source, selection, parent_column)
   estimates = costs.rank(edit database, source, choices, selection, keys)
+  paths = Lookups.new(selection, declared)
   (batch, fallback) =
-    read_cheapest(edit database, source, estimates, keys, selection, parent_column, total)
+    read_cheapest(edit database, source, estimates, keys, selection, parent_column, total, paths)
   report = Report { key_count: keys.size, estimates, fallback, rows_read: batch.row_count }
   (batch, report)
 }
@@ -383,18 +387,19 @@ fn single_children(
   edit reports: Reports,
 ) -> Map<Value, Frozen<Row>> {
   source = declared.tables[selection.table]
-  screen = own_conditions(selection, declared)
-  var rows = List<Row>()
+  screen = conditions_without_totals(selection, declared)
+  var rows = List<Row>(), paths = Lookups.new(selection, declared)
   for key in keys {
-    child = tables.get(edit database, source, key.key()) else continue
-    if selection.limit != 0 and screen.accepts(child) { rows.push(child) }
+    var child = tables.get(edit database, source, key.key()) else continue
+    paths.widen(edit database, edit child)
+    if screen.accepts(child) { rows.push(child) }
   }
 
-  add_related(edit database, declared, selection, edit rows, edit reports)
+  add_totals(edit database, declared, selection, edit rows, edit reports)
   var found = Map<Value, Frozen<Row>>()
   for child in take rows {
     key = child[source.key]
-    if selection.filter.accepts(child) { found[key] = Frozen.of(child) }
+    if selection.takes_child(child) { found[key] = Frozen.of(child) }
   }
 
   found

@@ -57,6 +57,10 @@ test "however many keys are sought, in whatever order, it costs no more than a f
   expect reads_for("posts(order by {order}) \{ next \{ next \{ image } } }") <= 3 * posts + images
   expect reads_for("posts(order by {order}) \{ images }") <= posts + 3 * images
 
+  // A path's keys are sought as they come, until that has cost as much as a scan.
+  expect reads_for("posts(where image.data != null order by {order})") <= posts + 3 * images
+  expect reads_for("posts(order by images.count(), {order})") <= posts + 3 * images
+
   // A write looks up each row that it may replace, and then merges the new ones in.
   written = reads_by((edit database, declared) => {
     var rows = Map<Value, Row?>()

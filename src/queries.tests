@@ -6,6 +6,7 @@ import system { FakeDisk }
 import ./batches { Batch }
 import ./changes
 import ./costs
+import ./lookups { Lookups }
 import ./reading
 import ./routes
 import ./values { Kind, Value }
@@ -348,7 +349,8 @@ fn check_routes(seed: u64, scale: Scale, key_kind: Kind) {
     choices = routes.all(source, selection, parent_column)
     for estimate in costs.rank(edit database, source, choices, selection, keys) {
       empty = Batch.new(selection, parent_column, keys)
-      batch = reading.read_rows(edit database, source, estimate.route, keys, empty)
+      var paths = Lookups.new(selection, declared)
+      batch = reading.read_rows(edit database, source, estimate.route, keys, empty, edit paths)
         else panic("it may read any number of rows")
       if estimate.max_cost is some(most) { expect batch.row_count * estimate.row_cost <= most }
 

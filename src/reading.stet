@@ -1,6 +1,7 @@
 // Reads a table along a route, and offers its rows to a batch.
 import ./batches { Batch }
 import ./costs { Estimate, Fallback }
+import ./lookups { Lookups }
 import ./requests { Selection }
 import ./routes { Route }
 import ./schema { Table }
@@ -19,6 +20,7 @@ pub fn read_cheapest(
   selection: Selection,
   parent_column: Size?,
   total: Total?,
+  take paths: Lookups,
 ) -> (Batch, Fallback?) {
   claim if succeeds {
     identical(result.0.selection, selection) and result.0.parent_column == parent_column
@@ -33,18 +35,19 @@ pub fn read_cheapest(
   }
 
   // Each try starts afresh, so no row of a route that was given up is counted twice.
-  claim before read_rows(_, _, _, sought, batch, _) { sought == keys and batch.rows.is_empty() }
+  claim before read_rows(_, _, _, sought, batch, _, _) { sought == keys and batch.rows.is_empty() }
 
   fallback = costs.fallback(estimates)
   first = estimates[0].route
   empty = Batch.new(selection, parent_column, keys, total)
-  if read_rows(edit database, source, first, keys, empty, fallback?.after_rows) is some(batch) {
+  if read_rows(edit database, source, first, keys, empty, edit paths, fallback?.after_rows)
+      is some(batch) {
     return (batch, none)
   }
 
   safest = estimates[fallback?.rank else panic("a route is given up only for a fallback")].route
   afresh = Batch.new(selection, parent_column, keys, total)
-  batch = read_rows(edit database, source, safest, keys, afresh)
+  batch = read_rows(edit database, source, safest, keys, afresh, edit paths)
     else panic("the fallback is never given up")
   (batch, fallback)
 }
@@ -56,6 +59,7 @@ pub fn read_rows(
   route: Route,
   keys: [Value],
   take batch: Batch,
+  edit paths: Lookups,
   max_rows: Int? = none,
 ) -> Batch? {
   claim if succeeds and result is some(filled) { is_for_same_parents(filled, old batch) }
@@ -73,7 +77,9 @@ pub fn read_rows(
   for number in 0..route.range_count(keys) {
     range = route.range(keys, number)
     cursor = tree.range(edit database.file, range.low, range.high, direction)
-    if not read_range(edit database, source, route, cursor, edit batch, max_rows) { return none }
+    if not read_range(edit database, source, route, cursor, edit batch, edit paths, max_rows) {
+      return none
+    }
   }
 
   batch
@@ -95,6 +101,7 @@ fn read_range(
   route: Route,
   take cursor: Cursor,
   edit batch: Batch,
+  edit paths: Lookups,
   max_rows: Int?,
 ) -> Bool {
   claim is_for_same_parents(batch, old batch)
@@ -114,13 +121,31 @@ fn read_range(
     invariant matched == Batch.offer.calls.count(call => call.result == true)
 
     if batch.row_count == max_rows { return false }
-    if batch.offer(fetch_row(edit database, source, route, entry)) { matched += 1 }
+    row = fetch_row(edit database, source, route, entry, batch, edit paths)
+    if batch.offer(row) { matched += 1 }
   }
 
   true
 }
 
-fn fetch_row(edit database: Store, source: Table, route: Route, entry: Entry) -> Row {
-  if route.is_table { return tables.decode_row(entry.value()) }
-  tables.indexed_row(edit database, source, entry.value())
+// Returns an entry's row, with the paths that the batch needs.
+fn fetch_row(
+  edit database: Store,
+  source: Table,
+  route: Route,
+  entry: Entry,
+  batch: Batch,
+  edit paths: Lookups,
+) -> Row {
+  var row = if route.is_table {
+    tables.decode_row(entry.value())
+  } else {
+    tables.indexed_row(edit database, source, entry.value())
+  }
+
+  if not paths.is_empty() {
+    paths.widen(edit database, edit row, batch.has_parent_of(row))
+  }
+
+  row
 }

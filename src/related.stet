@@ -22,6 +22,12 @@ pub data Related {
 // What follows the dot, which is a column for a single child and a total for a list.
 pub type Ending = column(Size) | total(Total)
 
+pub fn Related.needs_query(self) -> Bool { @ending is :total(_) or uses_totals(@selection) }
+
+pub fn uses_totals(selection: Selection) -> Bool {
+  selection.related.any(each => each.value.needs_query())
+}
+
 // Returns the path or total that a column holds, or none for one of the table's own.
 pub fn related_at(selection: Selection, declared: Schema, column: Size) -> Frozen<Related>? {
   width = declared.tables[selection.table].columns.size

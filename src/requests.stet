@@ -87,6 +87,9 @@ pub fn Selection.sort_key(self, row: Row) -> List<u8> {
   key
 }
 
+// Returns whether a single child is shown, and not null.
+pub fn Selection.takes_child(self, child: Row) -> Bool { @limit != 0 and @filter.accepts(child) }
+
 // One that has an ending asks for a single value, and has no fields.
 pub data Request { selection: Selection, fields: List<Field> = [], ending: Ending? = none }
 

@@ -67,6 +67,7 @@ pub type NodeFile {
   pub readonly end: Size,               // where the next node will go
   unwritten: List<u8> = [],             // the bytes just before `end`
   cache: lru.Lru<Int, Frozen<Node>>,
+  pub readonly bytes_read: Int = 0,  // from the file, and not the cache
 
   // The last node that was read at each height, even if it's too large for the cache. So seeking
   // keys in their order reads no node twice.
@@ -100,6 +101,7 @@ fn NodeFile.read_through_cache(edit self, link: Link) -> Frozen<Node> {
   if @cache.get(link.offset) is some(node) { return node }
 
   stored = @file.read_exact(link.offset, link.size) else fail @damaged(link, "is cut short")
+  @bytes_read += link.size
   if crc.crc32c(0, stored) != link.checksum { fail @damaged(link, "fails its checksum") }
   node = Frozen.of(bytes.try_decode<Node>(stored) else fail @damaged(link, "can't be decoded"))
   _ = @cache.put(link.offset, node, weight: link.size)
