@@ -173,109 +173,245 @@ fn World.members_of(self, record: Record) -> List<Text> {
   Column.all.map(column => "\"{column.name}\":{@spell(column, record[Int(column)])}")
 }
 
-type Test = compare(Column, Text, Cell) | among(Column, List<Cell>) | neither(List<Test>)
+// A path has no function, and `count` ignores its inner term.
+type Term = own(Column) | through(link: Link, ask: Ask, function: Text?, inner: Term)
 
-fn World.random_test(self, edit rng: Rng) -> Test {
-  column = pick(edit rng, Column.all)
-  cell = @random_cell(edit rng, column)
+// A count or a sum is held as itself, and any other value as its rank in the column that it's from.
+type Amount = i128?
+
+fn World.random_term(self, edit rng: Rng, reach: Int) -> Term {
+  if reach == 0 or rng.below(2) == 0 { return :own(pick(edit rng, Column.all)) }
+  @random_related(
+    edit rng,
+    reach,
+    if rng.below(3) == 0 { :owner } else { pick(edit rng, Link.all) },
+  )
+}
+
+fn World.random_related(self, edit rng: Rng, reach: Int, link: Link) -> Term {
+  ask = if rng.below(3) == 0 { Ask {} } else { @random_ask(edit rng, 0, reach - 1) }
+  if not link.is_list {
+    return :through(link, ask, none, @random_term(edit rng, reach - 1))
+  }
+
+  function = pick(edit rng, ["count", "sum", "sum", "min", "max"])
+  var inner = if function == "count" { Term.own(:id) } else { @random_term(edit rng, reach - 1) }
+  if function == "sum" and inner.origin() is some(column) and @value(column, 0) is not :int(_) {
+    inner = :own(:number)
+  }
+
+  :through(link, ask, function, inner)
+}
+
+// Returns the column whose values the term has, or none for a count or a sum.
+fn Term.origin(self) -> Column? {
+  match self {
+    :own(column) => column
+    :through(_, _, function, inner) => if function == "count" or function == "sum" {
+      none
+    } else {
+      inner.origin()
+    }
+  }
+}
+
+fn Term.spell(self, world: World) -> Text {
+  match self {
+    :own(column) => column.name
+    :through(link, ask, function, inner) => {
+      start = link.name + ask.spell_options(world)
+      called = function else return "{start}.{inner.spell(world)}"
+      "{start}.{called}({if called == "count" { "" } else { inner.spell(world) }})"
+    }
+  }
+}
+
+fn Term.spell_amount(self, world: World, amount: Amount) -> Text {
+  number = amount else return "null"
+  if @origin() is some(column) { world.spell(column, Int(number)) } else { number.text() }
+}
+
+fn Term.random_amount(self, world: World, edit rng: Rng) -> Amount {
+  if @origin() is some(column) {
+    return world.random_cell(edit rng, column).map(rank => i128(rank))
+  }
+
+  if rng.below(8) == 0 { none } else { i128(pick(edit rng, numbers + [0, 1, 2, 3])) }
+}
+
+// One of the model's tables.
+type View { world: read World, model: [List<Record>], number: Int }
+
+fn View.across(self, link: Link) -> View {
+  View { world: @world, model: @model, number: link.target(@number) }
+}
+
+fn View.related_to(self, record: Record, link: Link) -> List<Record> {
+  key = record[Int(link.own)]
+  @model[link.target(@number)].filter(other => key is not none and other[Int(link.theirs)] == key)
+}
+
+// Fetches the list, and works the total out from that.
+fn Term.amount_in(self, view: View, record: Record) -> Amount {
+  match self {
+    :own(column) => record[Int(column)].map(rank => i128(rank))
+    :through(link, ask, function, inner) => {
+      found = ask.chosen(view.across(link), view.related_to(record, link))
+      inner.total_of(function, view.across(link), found)
+    }
+  }
+}
+
+fn Term.total_of(self, function: Text?, view: View, records: [Record]) -> Amount {
+  amounts = records.filter_map(record => @amount_in(view, record))
+  match function else "path" {
+    "count" => i128(records.size)
+    "min" => amounts.min()
+    "max" => amounts.max()
+    "sum" => {
+      var sum = i128(0)
+      for amount in amounts {
+        sum += i128.parse(@spell_amount(view.world, amount)) catch _ { panic("it's an int") }
+      }
+
+      sum
+    }
+    else => amounts.first()
+  }
+}
+
+fn Term.list_count(self) -> Int {
+  :through(link, ask, _, inner) = self else return 0
+  Int(link.is_list) + ask.list_count() + inner.list_count()
+}
+
+type Test = compare(Term, Text, Amount) | among(Term, List<Amount>) | neither(List<Test>)
+
+fn World.random_test(self, edit rng: Rng, reach: Int) -> Test {
+  term = @random_term(edit rng, reach)
+  amount = term.random_amount(self, edit rng)
   match rng.below(8) {
-    0 => :neither([@random_test(edit rng), @random_test(edit rng)])
-    1 | 2 => :among(column, List.filled_by(rng.below(4), _ => @random_cell(edit rng, column)))
-    3 | 4 => :compare(column, "=", cell)
+    0 => :neither([@random_test(edit rng, reach), @random_test(edit rng, reach)])
+    1 | 2 => :among(term, List.filled_by(rng.below(4), _ => term.random_amount(self, edit rng)))
+    3 | 4 => :compare(term, "=", amount)
     else => :compare(
-      column,
-      if cell is none { "!=" } else { pick(edit rng, ["!=", "<", "<=", ">", ">="]) },
-      cell,
+      term,
+      if amount is none { "!=" } else { pick(edit rng, ["!=", "<", "<=", ">", ">="]) },
+      amount,
     )
   }
 }
 
 fn Test.spell(self, world: World) -> Text {
   match self {
-    :compare(column, symbol, cell) => "{column.name} {symbol} {world.spell(column, cell)}"
-    :among(column, cells) =>
-      "{column.name} in ({cells.map(cell => world.spell(column, cell)).join(", ")})"
+    :compare(term, symbol, amount) =>
+      "{term.spell(world)} {symbol} {term.spell_amount(world, amount)}"
+    :among(term, amounts) =>
+      "{term.spell(world)} in ({amounts.map(each => term.spell_amount(world, each)).join(", ")})"
     :neither(tests) => "not ({tests.map(inner => inner.spell(world)).join(" or ")})"
   }
 }
 
-fn Test.passes(self, record: Record) -> Bool {
+fn Test.passes(self, view: View, record: Record) -> Bool {
   match self {
-    :compare(column, "=", cell) => record[Int(column)] == cell
-    :compare(column, "!=", cell) => record[Int(column)] != cell
-    :compare(column, symbol, cell) => {
-      (some(a), some(b)) = (record[Int(column)], cell) else return false
+    :compare(term, "=", amount) => term.amount_in(view, record) == amount
+    :compare(term, "!=", amount) => term.amount_in(view, record) != amount
+    :compare(term, symbol, amount) => {
+      (some(a), some(b)) = (term.amount_in(view, record), amount) else return false
       if a == b { symbol.contains("=") } else { symbol.starts_with("<") == (a < b) }
     }
-    :among(column, cells) => cells.has(record[Int(column)])
-    :neither(tests) => not tests.any(inner => inner.passes(record))
+    :among(term, amounts) => amounts.has(term.amount_in(view, record))
+    :neither(tests) => not tests.any(inner => inner.passes(view, record))
   }
 }
 
-type Ask { tests: List<Test>, order: List<(Column, Bool)>, limit: Int?, inner: List<(Link, Ask)> }
+fn Test.list_count(self) -> Int {
+  match self {
+    :compare(term, _, _) | :among(term, _) => term.list_count()
+    :neither(tests) => tests.sum(inner => inner.list_count())
+  }
+}
 
-fn World.random_ask(self, edit rng: Rng, depth: Int) -> Ask {
+type Ask {
+  tests: List<Test> = [],
+  order: List<(Term, Bool)> = [],
+  limit: Int? = none,
+  inner: List<(Link, Ask)> = [],
+  terms: List<Term> = [],  // more fields
+}
+
+// Braces nest up to `depth`, and paths and totals up to `reach`.
+fn World.random_ask(self, edit rng: Rng, depth: Int, reach: Int = 0) -> Ask {
   Ask {
-    tests: List.filled_by(pick(edit rng, [0, 0, 1, 1, 2, 3]), _ => @random_test(edit rng)),
-    order: random_columns(edit rng, rng.below(3)).map(column => (column, rng.below(2) == 0)),
+    tests: List.filled_by(pick(edit rng, [0, 0, 1, 1, 2, 3]), _ => @random_test(edit rng, reach)),
+    order: random_columns(edit rng, rng.below(3)).map(column => {
+      term = @random_term(edit rng, reach)
+      (if term is :own(_) { Term.own(column) } else { term }, rng.below(2) == 0)
+    }),
     limit: if rng.below(3) == 0 { none } else { pick(edit rng, [0, 1, 1, 2, 2, 3, 6]) },
     inner: List.filled_by(
       rng.below(depth + 1),
-      _ => (pick(edit rng, Link.all), @random_ask(edit rng, depth - 1)),
+      _ => (pick(edit rng, Link.all), @random_request(edit rng, depth - 1, reach)),
     ),
   }
 }
 
-fn Ask.spell(self, world: World) -> Text {
+fn World.random_request(self, edit rng: Rng, depth: Int, reach: Int) -> Ask {
+  terms = List.filled_by(rng.below(2 * reach + 1), _ => @random_term(edit rng, reach))
+  Ask { ..@random_ask(edit rng, depth, reach), terms }
+}
+
+fn Ask.spell_options(self, world: World) -> Text {
   var text = "("
   if not @tests.is_empty() {
     text.add("where {@tests.map(each => each.spell(world)).join(" and ")}")
   }
 
-  terms = @order.map(((column, is_down)) => "{column.name} {if is_down { "desc" } else { "asc" }}")
+  terms =
+    @order.map(((term, is_down)) => "{term.spell(world)} {if is_down { "desc" } else { "asc" }}")
   if not terms.is_empty() { text.add(" order by {terms.join(", ")}") }
   if @limit is some(limit) { text.add(" limit {limit}") }
-  text.add(`) { id parent number word flag`)
+  text + ")"
+}
+
+fn Ask.spell(self, world: World) -> Text {
+  var text = @spell_options(world) + ` { id parent number word flag`
   for i, (link, inner) in @inner { text.add(" field{i}: {link.name}{inner.spell(world)}") }
+  for i, term in @terms { text.add(" term{i}: {term.spell(world)}") }
   text + " }"
 }
 
-fn Ask.position_of(self, record: Record) -> List<Int> {
+fn Ask.position_of(self, view: View, record: Record) -> List<i128> {
   is_last_down = @order.last()?.1 else false
-  (@order + [(Column.id, is_last_down)]).map(((column, is_down)) => {
-    rank = record[Int(column)] else -1000
+  (@order + [(Term.own(:id), is_last_down)]).map(((term, is_down)) => {
+    rank = term.amount_in(view, record) else -i128.max_value()
     if is_down { -rank } else { rank }
   })
 }
 
-fn Ask.chosen(self, records: [Record]) -> List<Record> {
+fn Ask.chosen(self, view: View, records: [Record]) -> List<Record> {
   ordered = records
-    .filter(record => @tests.all(each => each.passes(record)))
-    .sorted_by(record => @position_of(record))
+    .filter(record => @tests.all(each => each.passes(view, record)))
+    .map(record => (@position_of(view, record), record))
+    .sorted_by(pair => pair.0[..])
 
-  copy ordered.first_items(@limit else ordered.size)
+  ordered.first_items(@limit else ordered.size).map(pair => pair.1)
 }
 
 // Returns the objects that this level makes of some records of a table.
-fn Ask.objects(
-  self,
-  world: World,
-  model: [List<Record>],
-  number: Int,
-  records: [Record],
-) -> List<Text> {
-  @chosen(records).map(record => {
-    var members = world.members_of(record)
+fn Ask.objects(self, view: View, records: [Record]) -> List<Text> {
+  @chosen(view, records).map(record => {
+    var members = view.world.members_of(record)
     for i, (link, inner) in @inner {
-      key = record[Int(link.own)]
-      related = model[link.target(number)].filter(
-        other => key is not none and other[Int(link.theirs)] == key
-      )
-      found = inner.objects(world, model, link.target(number), related)
+      found = inner.objects(view.across(link), view.related_to(record, link))
       members.push(
         "\"field{i}\":"
           + if link.is_list { "[{found.join(",")}]" } else { found.first() else "null" }
       )
+    }
+
+    for i, term in @terms {
+      members.push("\"term{i}\":{term.spell_amount(view.world, term.amount_in(view, record))}")
     }
 
     "\{{members.join(",")}}"
@@ -284,6 +420,9 @@ fn Ask.objects(
 
 fn Ask.list_count(self) -> Int {
   @inner.sum(((link, inner)) => Int(link.is_list) + inner.list_count())
+    + @tests.sum(each => each.list_count())
+    + @order.sum(((term, _)) => term.list_count())
+    + @terms.sum(term => term.list_count())
 }
 
 fn output_for(request: Str) -> Text {
@@ -292,20 +431,37 @@ fn output_for(request: Str) -> Text {
   output.utf8_lossy()
 }
 
-fn check_answers(seed: u64, scale: Scale, key_kind: Kind) {
+// Only spaces and line breaks may differ, so that a wide number is compared digit by digit.
+fn squeezed(text: Str) -> Text { text.replace("\n", "").replace(" ", "") }
+
+fn check_answers(seed: u64, scale: Scale, key_kind: Kind, reach: Int = 0) {
   var rng = random.new(seed), model = List.filled(2, List<Record>())
   world = random_world(edit rng, scale, key_kind)
   for _ in 0..3 {
     catalog.define("db", world.random_schema(edit rng))
     changes.write("db", world.random_changes(edit rng, edit model))
+    view = View { world, model, number: 0 }
     for _ in 0..10 {
-      ask = world.random_ask(edit rng, scale.depth)
-      expected = "[{ask.objects(world, model, 0, model[0]).join(",")}]"
+      ask = world.random_request(edit rng, scale.depth, reach)
+      expected = "[{ask.objects(view, model[0]).join(",")}]"
       output = output_for("t0{ask.spell(world)}")
       expect json.normalize(output.cut_text("\n\n").0) == json.normalize(expected)
+      expect squeezed(output.cut_text("\n\n").0) == squeezed(expected)
       expect output.count("\nquery ") == 1 + ask.list_count()
+      if reach > 0 {
+        check_total(view, world.random_related(edit rng, reach + 1, :peers))
+      }
     }
   }
+}
+
+// Asks for the total of the whole table, in place of a relation.
+fn check_total(view: View, total: Term) {
+  :through(link, ask, function, inner) = total else panic("it's a total")
+  expected = inner.total_of(function, view, ask.chosen(view, view.model[0]))
+  output = output_for("t0" + total.spell(view.world).trim_prefix(link.name))
+  expect output.cut_text("\n\n").0 == total.spell_amount(view.world, expected)
+  expect output.count("\nquery ") == total.list_count()
 }
 
 test "every answer is the one that a search for each parent gives" (seed: u64) {
@@ -314,6 +470,14 @@ test "every answer is the one that a search for each parent gives" (seed: u64) {
 
 test "so is every answer from large tables" {
   check_answers(each(1, 2, 3), :large, each(Kind.int, :text))
+}
+
+test "every path and total is what fetching its rows gives, wherever it's written" (seed: u64) {
+  check_answers(seed, :small, each(Kind.all), reach: 1 + Int(seed % 2))
+}
+
+test "so is every path and total in large tables" {
+  check_answers(each(4, 5, 6), :large, each(Kind.int, :text), reach: 1)
 }
 
 // The planner takes just one route, so this also tries those that it would pass over.
@@ -343,7 +507,8 @@ fn check_routes(seed: u64, scale: Scale, key_kind: Kind) {
     keys = parents.map(parent => column.map(by => world.value(by, parent)) else batches.top_key)
     expected = parents.map(parent => {
       related = model[0].filter(record => column.map(by => record[Int(by)] == parent) else true)
-      ask.chosen(related).map(record => layout.map(each => world.value(each, record[Int(each)])))
+      ask.chosen(View { world, model, number: 0 }, related)
+        .map(record => layout.map(each => world.value(each, record[Int(each)])))
     })
 
     choices = routes.all(source, selection, parent_column)
