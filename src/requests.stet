@@ -11,7 +11,7 @@ import ./schema { Cardinality, Relation, Schema, Table }
 import ./storage/trees { Direction }
 import ./syntax { Name, eat_keyword, next_offset, read_name }
 import ./totals { Total }
-import ./values { Row, Value, branches_below, inverted, key_bytes, precedes }
+import ./values { Row, Value, branches_below, inverted, precedes, sort_bytes }
 
 part proofs/requests
 
@@ -63,7 +63,7 @@ pub spec fn is_ahead(first: Row, second: Row, order: [OrderTerm]) -> Bool {
 spec fn value_for(term: OrderTerm, row: Row) -> Value { row.get(term.column) else :null }
 
 spec fn term_bytes(term: OrderTerm, row: Row) -> [u8] {
-  bytes = key_bytes(value_for(term, row))
+  bytes = sort_bytes(value_for(term, row))
   if term.direction is :ascending { bytes } else { inverted(bytes) }
 }
 
@@ -78,7 +78,7 @@ pub fn Selection.sort_key(self, row: Row) -> List<u8> {
   var key = List<u8>()
   for term in @order {
     start = key.size
-    row[term.column].add_key(edit key)
+    row[term.column].add_sort_key(edit key)
     if term.direction is :descending {
       for edit byte in key[start..] { byte = ~byte }
     }

@@ -52,23 +52,23 @@ fn Value.integer(self) -> Integer {
 }
 
 // Null comes before all other values, and texts go by their code points, as their UTF-8 does.
-// A wide number has no place among bools or texts, which it's never compared with.
 pub spec fn precedes(first: Value, second: Value) -> Bool {
   match (first, second) {
     (:bool(a), :bool(b)) => b and not a
     (:int(_) | :wide(_), :int(_) | :wide(_)) => number_of(first) < number_of(second)
     (:text(a), :text(b)) => a < b
-    (:wide(_), :bool(_) | :text(_)) | (:bool(_) | :text(_), :wide(_)) => false
     else => kind_rank(first) < kind_rank(second)
   }
 }
 
+// No column mixes kinds, so they're just in the order of their keys.
 spec fn kind_rank(value: Value) -> Int {
   match value {
     :null => 0
     :bool(_) => 1
-    :int(_) | :wide(_) => 2
+    :int(_) => 2
     :text(_) => 3
+    :wide(_) => if number_of(value) < 0 { 2 } else { 4 }
   }
 }
 
@@ -81,7 +81,9 @@ pub fn Value.is_before(self, other: Value) -> Bool {
     (:text(a), :text(b)) => a < b
     (:int(_) | :wide(_), :int(_) | :wide(_)) => @integer().compare(other.integer()) < 0
     (:null, _) => other is not :null
-    (:bool(_), :int(_) | :text(_)) | (:int(_), :text(_)) => true
+    (:bool(_), :int(_) | :text(_) | :wide(_)) | (:int(_), :text(_)) => true
+    (:wide(number), :text(_)) => number.negative
+    (:text(_), :wide(number)) => not number.negative
     else => false
   }
 }
@@ -186,6 +188,18 @@ fn wide_key(number: Integer) -> List<u8> {
   } else {
     concat([[5], magnitude])
   }
+}
+
+pub spec fn sort_bytes(value: Value) -> [u8] {
+  if value == :bool(true) { key_bytes(value) + [0] } else { key_bytes(value) }
+}
+
+// This is like `add_key`, but no value's bytes are the start of another's, whatever their kinds.
+pub fn Value.add_sort_key(self, edit key: List<u8>) {
+  claim key == old key + sort_bytes(self)
+
+  @add_key(edit key)
+  if self is :bool(true) { key.push(0) }
 }
 
 pub fn Value.key(self) -> List<u8> {

@@ -40,6 +40,14 @@ test "values and their keys are in the same order" {
   }
 }
 
+test "any two values are in one order, whatever their kinds" (a: Value, b: Value) {
+  for first in [a, :null, :bool(true), :text("")] + ascending_sums() {
+    for second in [b, :bool(true), :text("")] + ascending_sums() {
+      expect first.is_before(second) == (first.key() < second.key())
+    }
+  }
+}
+
 test "a key of two values sorts by the first and then the second" (a: (Text, Int), b: (Text, Int)) {
   expect (pair_key(a) < pair_key(b)) == (a < b)
 }

@@ -14,9 +14,9 @@ pub proof fn sort_keys_follow_the_order(first: Row, second: Row, order: [OrderTe
     return
   }
 
-  values.keys_sort_as_values(a, b)
-  values.keys_sort_as_values(b, a)  // for a descending term
-  if term.direction is :descending { values.inverting_swaps(key_bytes(b), key_bytes(a)) }
+  values.sort_bytes_follow_values(a, b)
+  values.sort_bytes_follow_values(b, a)  // for a descending term
+  if term.direction is :descending { values.inverting_swaps(sort_bytes(b), sort_bytes(a)) }
   branch_decides(
     term_bytes(term, first),
     term_bytes(term, second),

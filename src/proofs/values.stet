@@ -7,8 +7,17 @@ pub spec fn branches_below(low: [u8], high: [u8]) -> Bool {
   low[0] < high[0] or (low[0] == high[0] and branches_below(low[1..], high[1..]))
 }
 
+pub proof fn sort_bytes_follow_values(first: Value, second: Value) {
+  claim if precedes(first, second) { branches_below(sort_bytes(first), sort_bytes(second)) }
+
+  if first is not :bool(_) and second is not :bool(_) { keys_sort_as_values(first, second) }
+}
+
+// A wide number's key may start with that of true, but no tree has one.
 pub proof fn keys_sort_as_values(first: Value, second: Value) {
-  claim if precedes(first, second) { branches_below(key_bytes(first), key_bytes(second)) }
+  claim if precedes(first, second) and (first, second) is not (:bool(true), :wide(_)) {
+    branches_below(key_bytes(first), key_bytes(second))
+  }
 
   if not precedes(first, second) { return }
   if (first, second) is (:int(a), :int(b)) {
