@@ -5,6 +5,7 @@ import system { FakeDisk }
 import ./catalog
 import ./changes
 import ./storage/nodes { NodeFile }
+import ./tables
 
 with Fs, Disk, FileInfo, FileControl = FakeDisk.new()
 

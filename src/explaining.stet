@@ -1,11 +1,12 @@
 // Describes the flat queries behind a result.
 import ./costs { Estimate, Fallback }
-import ./execution { Answer, Report, Reports }
+import ./execution { Answer }
 import ./filters { Filter }
 import ./plans { Parent, Plan, Source }
 import ./related
 import ./requests { Selection }
 import ./schema { Relation, Schema, Table }
+import ./selecting { Report, Reports }
 import ./totals { Total }
 
 // Each query has a number, from 1, and comes before those for the totals that it needed.

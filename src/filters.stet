@@ -4,7 +4,7 @@ import scan { Scanner }
 import ./related
 import ./requests { Selection }
 import ./schema { Column, Schema, Table }
-import ./syntax { eat_keyword, next_offset }
+import ./syntax { eat_keyword, next_offset, read_name }
 import ./values { Row, Value, precedes }
 
 // A symbol comes before any other that it starts with, so that the parser can try them in order.
@@ -126,7 +126,8 @@ fn read_term(edit input: Scanner, declared: Schema, edit selection: Selection) -
 }
 
 fn read_comparison(edit input: Scanner, declared: Schema, edit selection: Selection) -> Filter {
-  number = related.read_column(edit input, declared, edit selection)
+  name = read_name(edit input, "a column")
+  number = related.read_column(edit input, declared, edit selection, name)
   column = related.column_at(selection, declared, number)
   if eat_keyword(edit input, "in") { return :one_of(number, read_values(edit input, column)) }
 

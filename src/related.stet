@@ -73,13 +73,14 @@ fn Ending.as_column(self, relation: Relation, selection: Selection, declared: Sc
   }
 }
 
-// Reads a column, a path or a total, and returns the number of the selection's column for it.
-pub fn read_column(edit input: Scanner, declared: Schema, edit selection: Selection) -> Size {
-  name = read_name(edit input, "a column")
-  read_rest(edit input, declared, edit selection, name)
-}
-
-fn read_rest(edit input: Scanner, declared: Schema, edit selection: Selection, name: Name) -> Size {
+// Reads the rest of a column, a path or a total that starts with `name`, and returns the number of
+// the selection's column for it.
+pub fn read_column(
+  edit input: Scanner,
+  declared: Schema,
+  edit selection: Selection,
+  name: Name,
+) -> Size {
   source = declared.tables[selection.table]
   relation = source.find_relation(name.text) else return schema.column_named(source, name, input)
   request = requests.read_request(
@@ -129,7 +130,7 @@ pub fn read_ending(
     :total(read_total(edit input, declared, edit selection, called))
   } else if function is none
       or declared.tables[selection.table].find_relation(word.text) is not none {
-    :column(read_rest(edit input, declared, edit selection, word))
+    :column(read_column(edit input, declared, edit selection, word))
   } else {
     fail input.error_at(name.offset, "{name.text} is a single child, and only a list has a total")
   }
@@ -153,7 +154,8 @@ fn read_total(
   column = if function is :count {
     declared.tables[selection.table].key
   } else {
-    read_column(edit input, declared, edit selection)
+    name = read_name(edit input, "a column")
+    read_column(edit input, declared, edit selection, name)
   }
 
   argument = column_at(selection, declared, column)

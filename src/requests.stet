@@ -195,11 +195,10 @@ fn read_order(edit input: Scanner, declared: Schema, edit selection: Selection) 
 
   var order = List<OrderTerm>()
   loop {
-    offset = next_offset(edit input)
-    column = related.read_column(edit input, declared, edit selection)
+    name = read_name(edit input, "a column")
+    column = related.read_column(edit input, declared, edit selection, name)
     if order.any(term => term.column == column) {
-      name = related.column_at(selection, declared, column).name
-      fail input.error_at(offset, "the order has {name} twice")
+      fail input.error_at(name.offset, "the order has {name.text} twice")
     }
 
     is_descending = not eat_keyword(edit input, "asc") and eat_keyword(edit input, "desc")

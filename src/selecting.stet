@@ -1,0 +1,223 @@
+// Gets the rows or the totals of one selection, for all its parents at once.
+//
+// Each total in a selection takes a flat query of its own, which runs once for all the rows that
+// need it, even if there are none.
+import ./batches { Batch }
+import ./costs { Estimate, Fallback }
+import ./lookups { Lookups, conditions_without_totals }
+import ./reading { read_cheapest }
+import ./related { Related, related_at, uses_totals }
+import ./requests { Selection }
+import ./routes
+import ./schema { Schema }
+import ./shortlists { Candidate }
+import ./storage/store { Store }
+import ./tables
+import ./totals { Total }
+import ./values { Row, Value }
+
+// How a flat query went.
+pub data Report {
+  key_count: Size,
+  estimates: List<Estimate>,  // The first is for the route that it tried first.
+  fallback: Fallback?,        // if it gave up on that one
+  rows_read: Int,             // along the route that it finished
+  inner: Reports = Map(),
+}
+
+// The reports on the totals that a query needed, by where each is written.
+pub type Reports = Map<Size, Report>
+
+pub data Totals { by_key: Map<Value, Value>, seen: ProofOnly<List<Row>>, report: Report }
+
+// Runs the flat query for a total, and those for the totals that it uses.
+pub fn select_totals(
+  edit database: Store,
+  declared: Schema,
+  selection: Selection,
+  parent_column: Size?,
+  keys: [Value],
+  total: Total,
+) -> Totals {
+  if selection.limit is none {
+    (batch, report) = select(edit database, declared, selection, parent_column, keys, total)
+    seen = batch.rows
+    return Totals { by_key: batch.finish_totals(), seen, report }
+  }
+
+  // An argument that's a path or a total is the last column, and can wait for the limit.
+  argument = related_at(selection, declared, total.column)
+  var first_rows = copy selection
+  if argument is not none { _ = first_rows.related.pop() }
+  var (batch, report) = select(edit database, declared, first_rows, parent_column, keys, none)
+  seen = batch.rows
+  var kept = batch.finish()
+  if argument is some(last) {
+    add_argument(edit database, declared, last.value, edit kept, edit report.inner)
+  }
+
+  Totals { by_key: batches.totals_of(kept, total), seen, report }
+}
+
+fn add_argument(
+  edit database: Store,
+  declared: Schema,
+  argument: Related,
+  edit kept: Map<Value, List<Candidate>>,
+  edit reports: Reports,
+) {
+  link = argument.relation.parent_column
+  var links = List<Value>()
+  for _, candidates in kept {
+    links.append(candidates.map(candidate => candidate.row[link]))
+  }
+
+  found = related_values(edit database, declared, argument, links, edit reports)
+  for _, edit candidates in kept {
+    for edit candidate in candidates { candidate.row.push(found[candidate.row[link]]) }
+  }
+}
+
+// Runs the flat query for a selection, and those for the totals that it uses.
+pub fn select(
+  edit database: Store,
+  declared: Schema,
+  selection: Selection,
+  parent_column: Size?,
+  keys: [Value],
+  total: Total?,
+) -> (Batch, Report) {
+  if not uses_totals(selection) {
+    return fill_batch(edit database, declared, selection, parent_column, keys, total)
+  }
+
+  // A total takes one query for all the rows that need it, so those are gathered first. No limit
+  // can apply until it's known which of them pass.
+  screened = Selection {
+    table: selection.table,
+    filter: conditions_without_totals(selection, declared),
+    related: selection.related,
+  }
+
+  var (gathered, report) = fill_batch(edit database, declared, screened, parent_column, keys, none)
+  var rows = all_rows(gathered.finish())
+  add_totals(edit database, declared, selection, edit rows, edit report.inner)
+
+  var batch = Batch.new(selection, parent_column, keys, total)
+  for row in take rows { _ = batch.offer(row) }
+  (batch, report)
+}
+
+fn all_rows(take lists: Map<Value, List<Candidate>>) -> List<Row> {
+  var rows = List<Row>()
+  for _, candidates in take lists {
+    for candidate in take candidates { rows.push(take candidate.row) }
+  }
+
+  rows
+}
+
+// Fills in the columns that need a flat query, which lookups have left null.
+fn add_totals(
+  edit database: Store,
+  declared: Schema,
+  selection: Selection,
+  edit rows: [Row],
+  edit reports: Reports,
+) {
+  width = declared.tables[selection.table].columns.size
+  for number, wanted in selection.related {
+    if not wanted.value.needs_query() { continue }
+    link = wanted.relation.parent_column
+    found = related_values(
+      edit database,
+      declared,
+      wanted.value,
+      rows.map(row => row[link]),
+      edit reports,
+    )
+    for edit row in rows { row[width + number] = found[row[link]] }
+  }
+}
+
+// Returns a path's or total's value for each of the values by which rows link to it.
+fn related_values(
+  edit database: Store,
+  declared: Schema,
+  wanted: Related,
+  take links: List<Value>,
+  edit reports: Reports,
+) -> Map<Value, Value> {
+  links.retain(link => link is not :null)
+  keys = ascending(links)
+  match wanted.ending {
+    :column(column) => {
+      children = single_children(edit database, declared, wanted.selection, keys, edit reports)
+      var found =
+        Map.of(keys, key => (key, children.get(key).map(child => child[column]) else :null))
+      found[:null] = :null
+      found
+    }
+    :total(total) => {
+      parent_column = wanted.relation.child_column
+      var found =
+        select_totals(edit database, declared, wanted.selection, parent_column, keys, total)
+      reports[wanted.offset] = take found.report
+      found.by_key[:null] = total.of_nothing()
+      take found.by_key
+    }
+  }
+}
+
+// Chooses a route through the selection's table, and reads it.
+fn fill_batch(
+  edit database: Store,
+  declared: Schema,
+  selection: Selection,
+  parent_column: Size?,
+  keys: [Value],
+  total: Total?,
+) -> (Batch, Report) {
+  source = declared.tables[selection.table]
+  choices = routes.all(source, selection, parent_column)
+  estimates = costs.rank(edit database, source, choices, selection, keys)
+  paths = Lookups.new(selection, declared)
+  (batch, fallback) =
+    read_cheapest(edit database, source, estimates, keys, selection, parent_column, total, paths)
+  report = Report { key_count: keys.size, estimates, fallback, rows_read: batch.row_count }
+  (batch, report)
+}
+
+// Returns the child for each of the keys that has one.
+pub fn single_children(
+  edit database: Store,
+  declared: Schema,
+  selection: Selection,
+  keys: [Value],
+  edit reports: Reports,
+) -> Map<Value, Frozen<Row>> {
+  source = declared.tables[selection.table]
+  screen = conditions_without_totals(selection, declared)
+  var rows = List<Row>(), paths = Lookups.new(selection, declared)
+  for key in keys {
+    var child = tables.get(edit database, source, key.key()) else continue
+    paths.widen(edit database, edit child)
+    if screen.accepts(child) { rows.push(child) }
+  }
+
+  add_totals(edit database, declared, selection, edit rows, edit reports)
+  var found = Map<Value, Frozen<Row>>()
+  for child in take rows {
+    key = child[source.key]
+    if selection.takes_child(child) { found[key] = Frozen.of(child) }
+  }
+
+  found
+}
+
+// Returns each key once, in order.
+pub fn ascending(take keys: List<Value>) -> List<Value> {
+  keys.sort_with((a, b) => a.is_before(b))
+  keys.dedup()
+  keys
+}
