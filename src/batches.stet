@@ -28,6 +28,7 @@ pub type Batch {
   pub readonly row_count: Size = 0,
 }
   claim @row_count == @rows.size
+  claim if @total is none { @totals.is_empty() } else { @lists.is_empty() }
 
   // Every parent has the whole limit to itself, and is never offered another's child.
   claim every _, list in @lists { list.limit == (@selection.limit else no_limit) }
@@ -78,6 +79,19 @@ pub fn Batch.new(
   }
 
   Batch { selection, parent_column, lists, total, totals }
+}
+
+pub spec fn Batch.is_for(
+  self,
+  selection: Selection,
+  parent_column: Size?,
+  keys: [Value],
+  total: Total?,
+) -> Bool {
+  identical(@selection, selection)
+    and @parent_column == parent_column
+    and @total == total
+    and every key in keys { @has_parent(key) }
 }
 
 pub fn Batch.has_parent(self, key: Value) -> Bool {
@@ -152,6 +166,8 @@ pub fn Batch.finish_totals(take self) -> Map<Value, Value> { take @totals }
 
 // Returns the total of each parent's rows.
 pub fn totals_of(lists: Map<Value, List<Candidate>>, total: Total) -> Map<Value, Value> {
+  claim every key: Value { result.has(key) == lists.has(key) }
+
   var totals = Map<Value, Value>()
   for key, kept in lists {
     var so_far = total.of_nothing()

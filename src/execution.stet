@@ -1,10 +1,13 @@
 // Runs a plan's flat queries.
 import ./batches { children_among, rows_of }
-import ./plans { FlatQuery, Join, Parent, Plan }
-import ./reading { read_rows }
+import ./plans { FlatQuery, Join, Parent, Plan, query_count }
+import ./reading { read_cheapest }
+import ./related { list_count }
 import ./requests { is_selected }
 import ./schema { Schema }
-import ./selecting { Report, Reports, Totals, ascending, select, select_totals, single_children }
+import ./selecting {
+  Report, Reports, Totals, ascending, has_no_repeats, select, select_totals, single_children,
+}
 import ./shortlists { Candidate }
 import ./storage/store { Store }
 import ./values { Row, Value }
@@ -30,6 +33,7 @@ pub fn run(edit database: Store, declared: Schema, plan: Plan) -> List<Answer> {
     run_query.calls.size == plan.queries.size and result.size == plan.queries.size
   }
 
+  claim if succeeds { read_cheapest.calls.size == query_count(plan.queries) }
   claim if succeeds { are_answers_to(plan.queries, result) }
   claim if succeeds {
     every number, call in run_query.calls {
@@ -43,6 +47,7 @@ pub fn run(edit database: Store, declared: Schema, plan: Plan) -> List<Answer> {
   var answers = List<Answer>()
   for number, query in plan.queries {
     invariant are_answers_to(plan.queries[..number], answers)
+    invariant read_cheapest.calls.size == query_count(plan.queries[..number])
 
     keys: List<Value> = if query.parent is some(parent) {
       parent_keys(answers[parent.place.query].lists, parent)
@@ -82,10 +87,6 @@ pub spec fn has_every_parent(
   }
 }
 
-spec fn has_no_repeats(keys: [Value]) -> Bool {
-  every j in 0..keys.size, i in 0..j { keys[i] != keys[j] }
-}
-
 // The value by which a row finds its children. A null is related to nothing.
 pub spec fn key_of(row: FlatRow, parent: Parent) -> Value? {
   key = value_at(row, parent.place.part, parent.relation.parent_column)
@@ -120,6 +121,12 @@ fn parent_keys(parents: Map<Value, List<FlatRow>>, parent: Parent) -> List<Value
 }
 
 fn run_query(edit database: Store, declared: Schema, query: FlatQuery, keys: [Value]) -> Answer {
+  require query.total is none or query.joins.is_empty()
+  claim if succeeds { read_cheapest.calls.size == query.count() }
+  claim if succeeds {
+    every key in keys { has_key(result, query, key) }
+  }
+
   // Every parent gets a list, even with no children, and none gets more than the limit.
   claim if succeeds and query.total is none {
     every key in keys {
@@ -130,9 +137,6 @@ fn run_query(edit database: Store, declared: Schema, query: FlatQuery, keys: [Va
 
   // The lists are made from the rows of a route that was read to its end.
   claim if succeeds { is_answer_to(query, result) }
-  claim if succeeds {
-    last read_rows returned some(filled) and result.seen == filled.rows
-  }
 
   selection = query.source.selection
   parent_column = query.parent?.relation.child_column
@@ -172,6 +176,10 @@ fn join_lists(
   take kept: Map<Value, List<Candidate>>,
   edit reports: Reports,
 ) -> Map<Value, List<FlatRow>> {
+  claim if succeeds {
+    read_cheapest.calls.size == joins.sum(join => list_count(join.source.selection))
+  }
+
   claim if succeeds {
     every key: Value { result.has(key) == (old kept).has(key) }
   }

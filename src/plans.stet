@@ -4,6 +4,7 @@
 // A single child is joined into the query of its parent. Two lists are never in the same query, so
 // they can't multiply each other's rows. A total is a list whose query returns one value for each
 // parent, and a path is a single child of which one column is shown.
+import ./related { list_count }
 import ./requests { Content, Field, Request, Selection }
 import ./schema { Relation }
 import ./totals { Total }
@@ -48,6 +49,22 @@ pub spec fn nested_list_count(request: Request) -> Int {
     :children(relation, children) =>
       Int(relation.cardinality is :many) + nested_list_count(children)
   })
+}
+
+// The same, with those that are written in filters, orders, paths and the arguments of totals.
+pub spec fn written_list_count(request: Request) -> Int {
+  list_count(request.selection) + request.fields.sum(field => match field.content {
+    :column(_) => 0
+    :children(relation, children) =>
+      Int(relation.cardinality is :many) + written_list_count(children)
+  })
+}
+
+// A query counts for itself, and for each total that its selections use.
+pub spec fn query_count(queries: [FlatQuery]) -> Int { queries.sum(query => query.count()) }
+
+pub spec fn FlatQuery.count(self) -> Int {
+  1 + list_count(@source.selection) + @joins.sum(join => list_count(join.source.selection))
 }
 
 // The first query has the request's top level, and the members have its fields.
@@ -129,6 +146,7 @@ pub spec fn is_join_for(
 
 pub fn flatten(request: Request, root_name: Str) -> Plan {
   claim result.queries.size == 1 + nested_list_count(request)
+  claim query_count(result.queries) == 1 + written_list_count(request)
   claim is_plan_for(request, result)
 
   root = Source { path: root_name, selection: request.selection }
@@ -145,6 +163,8 @@ fn add_members(
   path: Str,
 ) -> List<Member> {
   claim queries.size == old queries.size + nested_list_count(request)
+  claim query_count(queries) + list_count(request.selection)
+    == query_count(old queries) + written_list_count(request)
   claim has_only_grown(old queries, queries) and are_planned(request, result, place, queries)
 
   var members = List<Member>()

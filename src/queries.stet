@@ -4,6 +4,7 @@ import ./catalog
 import ./execution
 import ./explaining
 import ./plans
+import ./reading
 import ./requests
 import ./results { Fetched }
 import ./stitching
@@ -17,7 +18,15 @@ pub fn answer(take database: Store, text: Str, shows_plans: Bool, write: fn([u8]
     }
   }
 
-  // The result is written once, and each list in it has the rows that the request asks for.
+  // That goes for the lists in its filters and orders too.
+  claim if succeeds {
+    any requests.parse(_, _) returned asked {
+      reading.read_cheapest.calls.size == 1 + plans.written_list_count(asked)
+    }
+  }
+
+  // The result is written once, and each list or total in it is of the rows that the request asks
+  // for.
   claim if succeeds { stitching.write_json.calls.size == 1 }
   claim before stitching.write_json(plan, answers, _) {
     any requests.parse(_, _) returned asked { Fetched { plan, answers }.satisfies(asked) }

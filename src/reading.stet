@@ -22,14 +22,7 @@ pub fn read_cheapest(
   total: Total?,
   take paths: Lookups,
 ) -> (Batch, Fallback?) {
-  claim if succeeds {
-    identical(result.0.selection, selection) and result.0.parent_column == parent_column
-  }
-
-  claim if succeeds {
-    result.0.total == total and every key in keys { result.0.has_parent(key) }
-  }
-
+  claim if succeeds { result.0.is_for(selection, parent_column, keys, total) }
   claim if succeeds {
     last read_rows returned some(filled) and result.0.rows == filled.rows
   }

@@ -22,14 +22,33 @@ pub data Related {
 // What follows the dot, which is a column for a single child and a total for a list.
 pub type Ending = column(Size) | total(Total)
 
-pub fn Related.needs_query(self) -> Bool { @ending is :total(_) or uses_totals(@selection) }
+// The number of lists that are written in a selection's paths and totals, at any depth.
+pub spec fn list_count(selection: Selection) -> Int {
+  claim result >= 0
+
+  selection.related.sum(each => each.value.list_count())
+}
+
+pub spec fn Related.list_count(self) -> Int {
+  claim result >= 0
+
+  Int(@ending is :total(_)) + list_count(@selection)
+}
+
+pub fn Related.needs_query(self) -> Bool {
+  claim result == (@list_count() > 0)
+
+  @ending is :total(_) or uses_totals(@selection)
+}
 
 pub fn uses_totals(selection: Selection) -> Bool {
+  claim result == (list_count(selection) > 0)
+
   selection.related.any(each => each.value.needs_query())
 }
 
 // Returns the path or total that a column holds, or none for one of the table's own.
-pub fn related_at(selection: Selection, declared: Schema, column: Size) -> Frozen<Related>? {
+fn related_at(selection: Selection, declared: Schema, column: Size) -> Frozen<Related>? {
   width = declared.tables[selection.table].columns.size
   if column < width { none } else { selection.related[column - width] }
 }
@@ -164,5 +183,5 @@ fn read_total(
   }
 
   input.expect_token(")")
-  Total { function, column }
+  Total { function, column, is_of_related: related_at(selection, declared, column) is not none }
 }

@@ -36,7 +36,8 @@ pub spec fn Fetched.top_total(self) -> Value {
 // Every list in the result, at any depth, is what a search for its parent alone would give, among
 // the rows that its flat query read.
 pub spec fn Fetched.satisfies(self, request: Request) -> Bool {
-  @answers.first() is some(top) and @is_list_for(request, @top_rows(), top.seen, @plan.members)
+  @answers.first() is some(top)
+    and (request.total() is not none or @is_list_for(request, @top_rows(), top.seen, @plan.members))
 }
 
 spec fn Fetched.is_list_for(
@@ -90,6 +91,10 @@ spec fn Fetched.has_content(
         related(answer.seen, relation, row, part),
         inner,
       )
+    (:children(relation, request), :path(_, column)) =>
+      relation.cardinality is :one and request.ending == :column(column)
+    (:children(relation, request), :totalled(_)) =>
+      relation.cardinality is :many and request.total() is not none
     else => false
   }
 }

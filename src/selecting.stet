@@ -5,8 +5,8 @@
 import ./batches { Batch }
 import ./costs { Estimate, Fallback }
 import ./lookups { Lookups, conditions_without_totals }
-import ./reading { read_cheapest }
-import ./related { Related, related_at, uses_totals }
+import ./reading { read_cheapest, read_rows }
+import ./related { Related, list_count, uses_totals }
 import ./requests { Selection }
 import ./routes
 import ./schema { Schema }
@@ -39,6 +39,11 @@ pub fn select_totals(
   keys: [Value],
   total: Total,
 ) -> Totals {
+  claim if succeeds { read_cheapest.calls.size == 1 + list_count(selection) }
+  claim if succeeds {
+    every key in keys { result.by_key.has(key) }
+  }
+
   if selection.limit is none {
     (batch, report) = select(edit database, declared, selection, parent_column, keys, total)
     seen = batch.rows
@@ -46,9 +51,8 @@ pub fn select_totals(
   }
 
   // An argument that's a path or a total is the last column, and can wait for the limit.
-  argument = related_at(selection, declared, total.column)
   var first_rows = copy selection
-  if argument is not none { _ = first_rows.related.pop() }
+  argument = if total.is_of_related { first_rows.related.pop() } else { none }
   var (batch, report) = select(edit database, declared, first_rows, parent_column, keys, none)
   seen = batch.rows
   var kept = batch.finish()
@@ -66,6 +70,9 @@ fn add_argument(
   edit kept: Map<Value, List<Candidate>>,
   edit reports: Reports,
 ) {
+  claim if succeeds { read_cheapest.calls.size == argument.list_count() }
+  claim every key: Value { kept.has(key) == (old kept).has(key) }
+
   link = argument.relation.parent_column
   var links = List<Value>()
   for _, candidates in kept {
@@ -87,6 +94,14 @@ pub fn select(
   keys: [Value],
   total: Total?,
 ) -> (Batch, Report) {
+  claim if succeeds { read_cheapest.calls.size == 1 + list_count(selection) }
+  claim if succeeds { result.0.is_for(selection, parent_column, keys, total) }
+
+  // The batch has the rows of a route that was read to its end.
+  claim if succeeds and list_count(selection) == 0 {
+    last read_rows returned some(filled) and result.0.rows == filled.rows
+  }
+
   if not uses_totals(selection) {
     return fill_batch(edit database, declared, selection, parent_column, keys, total)
   }
@@ -125,6 +140,8 @@ fn add_totals(
   edit rows: [Row],
   edit reports: Reports,
 ) {
+  claim if succeeds { read_cheapest.calls.size == list_count(selection) }
+
   width = declared.tables[selection.table].columns.size
   for number, wanted in selection.related {
     if not wanted.value.needs_query() { continue }
@@ -148,6 +165,8 @@ fn related_values(
   take links: List<Value>,
   edit reports: Reports,
 ) -> Map<Value, Value> {
+  claim if succeeds { read_cheapest.calls.size == wanted.list_count() }
+
   links.retain(link => link is not :null)
   keys = ascending(links)
   match wanted.ending {
@@ -178,6 +197,12 @@ fn fill_batch(
   keys: [Value],
   total: Total?,
 ) -> (Batch, Report) {
+  claim if succeeds { read_cheapest.calls.size == 1 }
+  claim if succeeds { result.0.is_for(selection, parent_column, keys, total) }
+  claim if succeeds {
+    last read_rows returned some(filled) and result.0.rows == filled.rows
+  }
+
   source = declared.tables[selection.table]
   choices = routes.all(source, selection, parent_column)
   estimates = costs.rank(edit database, source, choices, selection, keys)
@@ -196,6 +221,8 @@ pub fn single_children(
   keys: [Value],
   edit reports: Reports,
 ) -> Map<Value, Frozen<Row>> {
+  claim if succeeds { read_cheapest.calls.size == list_count(selection) }
+
   source = declared.tables[selection.table]
   screen = conditions_without_totals(selection, declared)
   var rows = List<Row>(), paths = Lookups.new(selection, declared)
@@ -215,9 +242,19 @@ pub fn single_children(
   found
 }
 
+pub spec fn has_no_repeats(keys: [Value]) -> Bool {
+  every j in 0..keys.size, i in 0..j { keys[i] != keys[j] }
+}
+
 // Returns each key once, in order.
 pub fn ascending(take keys: List<Value>) -> List<Value> {
+  claim has_no_repeats(result) and every key in old keys { result.has(key) }
+
   keys.sort_with((a, b) => a.is_before(b))
   keys.dedup()
+  prove every i in 1..keys.size { values.precedes(keys[i - 1], keys[i]) } by {
+    values.only_equals_tie(keys[i - 1], keys[i])
+  }
+
   keys
 }

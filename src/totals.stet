@@ -3,8 +3,11 @@ import ./values { Row, Value, number_of, precedes }
 
 pub type Function = count | sum | min | max
 
-// `count` has no argument, and is given the table's key.
-pub data Total { function: Function, column: Size }
+pub data Total {
+  function: Function,
+  column: Size,                 // `count` has no argument, and is given the table's key.
+  is_of_related: Bool = false,  // The argument is a path or a total.
+}
 
 // What a total means. Nothing here depends on the order of the rows.
 pub spec fn is_total_of(value: Value, total: Total, rows: [Row]) -> Bool {

@@ -34,4 +34,6 @@ proof fn branch_decides(low: [u8], high: [u8], after_low: [u8], after_high: [u8]
 
 pub proof fn nothing_is_selected_from_nothing(selection: Selection) {
   claim is_selected([], [], selection)
+
+  prove leaves([], [], Rest { rows: [] }, selection.order)
 }

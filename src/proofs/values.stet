@@ -112,3 +112,9 @@ proof fn texts_branch(low: [u8], high: [u8]) {
 
   if not low.is_empty() and low[0] == high[0] { texts_branch(low[1..], high[1..]) }
 }
+
+pub proof fn only_equals_tie(first: Value, second: Value) {
+  claim first == second or precedes(first, second) or precedes(second, first)
+
+  if (first, second) is (:wide(a), :wide(b)) { a.value.equals_by_value(b.value) }
+}
