@@ -5,7 +5,7 @@
 import ./filters { passes }
 import ./requests { Selection, is_selected, sort_key_of }
 import ./shortlists { Candidate, Shortlist, are_first }
-import ./totals { Total }
+import ./totals { Total, is_total_of }
 import ./values { Row, Value }
 
 part proofs/batches
@@ -42,6 +42,22 @@ pub type Batch {
       == children_among(@rows, @parent_column, key).filter(row => passes(row, @selection.filter))
   }
   claim every _, list in @lists { have_sort_keys(list.offered, @selection) }
+
+  // A running total is of those same rows.
+  claim if @total is some(total) {
+    every key, so_far in @totals {
+      is_total_of(so_far, total, passing_children(@rows, @parent_column, key, @selection))
+    }
+  }
+
+spec fn passing_children(
+  rows: [Row],
+  parent_column: Size?,
+  key: Value,
+  selection: Selection,
+) -> [Row] {
+  children_among(rows, parent_column, key).filter(row => passes(row, selection.filter))
+}
 
 pub spec fn rows_of(candidates: [Candidate]) -> [Row] { candidates.map(candidate => candidate.row) }
 
@@ -111,6 +127,7 @@ pub fn Batch.offer(edit self, take row: Row) -> Bool {
     == (passes(old row, @selection.filter)
       and any key: Value { @has_parent(key) and is_child(old row, @parent_column, key) })
 
+  spec earlier = @rows
   @rows = proof_only(@rows + [row])
   @row_count += 1
   if not @selection.filter.accepts(row) { return false }
@@ -118,7 +135,11 @@ pub fn Batch.offer(edit self, take row: Row) -> Bool {
   key = if @parent_column is some(column) { row[column] } else { top_key }
   if @total is some(total) {
     edit so_far = @totals.get(key) else return false
-    total.add(edit so_far, row)
+    total.add(
+      edit so_far,
+      row,
+      proof_only(passing_children(earlier, @parent_column, key, @selection)),
+    )
     return true
   }
 
@@ -162,16 +183,35 @@ pub fn Batch.finish(take self) -> Map<Value, List<Candidate>> {
   finished
 }
 
-pub fn Batch.finish_totals(take self) -> Map<Value, Value> { take @totals }
+pub fn Batch.finish_totals(take self) -> Map<Value, Value> {
+  claim identical(result, old @totals)
+  claim if old @total is some(total) {
+    every key, value in result {
+      is_total_of(
+        value,
+        total,
+        passing_children(old @rows, old @parent_column, key, old @selection),
+      )
+    }
+  }
+
+  take @totals
+}
 
 // Returns the total of each parent's rows.
 pub fn totals_of(lists: Map<Value, List<Candidate>>, total: Total) -> Map<Value, Value> {
   claim every key: Value { result.has(key) == lists.has(key) }
+  claim every key, value in result { is_total_of(value, total, rows_of(lists[key])) }
 
   var totals = Map<Value, Value>()
   for key, kept in lists {
     var so_far = total.of_nothing()
-    for candidate in kept { total.add(edit so_far, candidate.row) }
+    for number, candidate in kept {
+      invariant is_total_of(so_far, total, rows_of(kept[..number]))
+
+      total.add(edit so_far, candidate.row, proof_only(rows_of(kept[..number])))
+    }
+
     totals[key] = so_far
   }
 

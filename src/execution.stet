@@ -10,6 +10,7 @@ import ./selecting {
 }
 import ./shortlists { Candidate }
 import ./storage/store { Store }
+import ./totals { is_total_for }
 import ./values { Row, Value }
 
 // A row of a query's own table, and then one for each of its joins, or none if that found nothing.
@@ -152,12 +153,16 @@ fn run_query(edit database: Store, declared: Schema, query: FlatQuery, keys: [Va
   Answer { lists, seen, report }
 }
 
-// Each parent's list is what a search of the rows that were read would give for that parent alone.
+// Each parent's list or total is what a search of the rows that were read would give for it alone.
 pub spec fn is_answer_to(query: FlatQuery, answer: Answer) -> Bool {
   every key, rows in answer.lists {
     children = children_among(answer.seen, query.parent?.relation.child_column, key)
     is_selected(own_parts(rows), children, query.source.selection) and have_own_parts(rows)
   }
+    and every key, value in answer.totals {
+      children = children_among(answer.seen, query.parent?.relation.child_column, key)
+      query.total is some(total) and is_total_for(value, total, children, query.source.selection)
+    }
 }
 
 pub spec fn have_own_parts(rows: [FlatRow]) -> Bool {

@@ -4,6 +4,7 @@ import ./execution { Answer, FlatRow, are_answers_to, have_own_parts, key_of, ow
 import ./plans { Member, Origin, Place, Plan, are_planned, is_plan_for, is_planned }
 import ./requests { Content, Request, is_selected }
 import ./schema { Relation }
+import ./totals { is_total_for }
 import ./values { Row, Value, value_json }
 
 part proofs/results
@@ -33,11 +34,14 @@ pub spec fn Fetched.top_total(self) -> Value {
   @answers.first()?.totals.get(batches.top_key) else :null
 }
 
-// Every list in the result, at any depth, is what a search for its parent alone would give, among
-// the rows that its flat query read.
+// Every list and total in the result, at any depth, is what a search for its parent alone would
+// give, among the rows that its flat query read.
 pub spec fn Fetched.satisfies(self, request: Request) -> Bool {
-  @answers.first() is some(top)
-    and (request.total() is not none or @is_list_for(request, @top_rows(), top.seen, @plan.members))
+  top = @answers.first() else return false
+  match request.total() {
+    some(total) => is_total_for(@top_total(), total, top.seen, request.selection)
+    none => @is_list_for(request, @top_rows(), top.seen, @plan.members)
+  }
 }
 
 spec fn Fetched.is_list_for(
@@ -93,8 +97,15 @@ spec fn Fetched.has_content(
       )
     (:children(relation, request), :path(_, column)) =>
       relation.cardinality is :one and request.ending == :column(column)
-    (:children(relation, request), :totalled(_)) =>
-      relation.cardinality is :many and request.total() is not none
+    (:children(relation, request), :totalled(query)) => relation.cardinality is :many
+      and request.total() is some(total)
+      and @answers.get(query) is some(answer)
+      and is_total_for(
+        @total(row, query),
+        total,
+        related(answer.seen, relation, row, part),
+        request.selection,
+      )
     else => false
   }
 }

@@ -2,7 +2,7 @@
 //
 // Each total in a selection takes a flat query of its own, which runs once for all the rows that
 // need it, even if there are none.
-import ./batches { Batch }
+import ./batches { Batch, children_among }
 import ./costs { Estimate, Fallback }
 import ./lookups { Lookups, conditions_without_totals }
 import ./reading { read_cheapest, read_rows }
@@ -13,7 +13,7 @@ import ./schema { Schema }
 import ./shortlists { Candidate }
 import ./storage/store { Store }
 import ./tables
-import ./totals { Total }
+import ./totals { Total, is_total_for }
 import ./values { Row, Value }
 
 // How a flat query went.
@@ -42,6 +42,13 @@ pub fn select_totals(
   claim if succeeds { read_cheapest.calls.size == 1 + list_count(selection) }
   claim if succeeds {
     every key in keys { result.by_key.has(key) }
+  }
+
+  // Each parent's total is that of the list that a search for it alone would give.
+  claim if succeeds {
+    every key, value in result.by_key {
+      is_total_for(value, total, children_among(result.seen, parent_column, key), selection)
+    }
   }
 
   if selection.limit is none {

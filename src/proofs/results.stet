@@ -67,6 +67,7 @@ proof fn content_is_right(
     fields_are_right(fetched, request, inner, Place { query: place.query, part }, key, row)
   }
 
+  if member.origin is :totalled(_) { requests.nothing_is_selected_from_nothing(request.selection) }
   :listed(query, inner) = member.origin else return
   list = fetched.children(row, query)
   own_key = value_at(row, place.part, relation.parent_column)
