@@ -183,6 +183,55 @@ pub fn Batch.finish(take self) -> Map<Value, List<Candidate>> {
   finished
 }
 
+// Returns all the parents' rows together.
+pub fn Batch.into_rows(take self) -> List<Row> {
+  require @selection.limit is none
+  claim every key, _ in old @lists {
+    is_permutation(
+      children_among(result, old @parent_column, key),
+      passing_children(old @rows, old @parent_column, key, old @selection),
+    )
+  }
+
+  spec batch = self
+  var lists = @finish(), rows = List<Row>()
+  spec finished = lists
+  prove every key, kept in finished {
+    is_permutation(rows_of(kept), rows_of(batch.lists[key].offered))
+      and every row in rows_of(kept) { is_child(row, batch.parent_column, key) }
+  } by {
+    all_are_first(kept, batch.lists[key].offered)
+  }
+
+  for key, edit kept in lists {
+    invariant every other, list in finished {
+      children_among(rows, batch.parent_column, other)
+        == if _rest.has(other) { [] } else { rows_of(list) }
+    }
+
+    more = into_rows(replace(edit kept, []))
+    prove more == rows_of(finished[key])
+    prove every other, _ in finished {
+      children_among(rows + more, batch.parent_column, other)
+        == children_among(rows, batch.parent_column, other) + if other == key { more } else { [] }
+    } by {
+      children_are_appended(rows, more, batch.parent_column, key, other)
+    }
+
+    rows.append(more)
+  }
+
+  rows
+}
+
+fn into_rows(take candidates: List<Candidate>) -> List<Row> {
+  claim result == rows_of(old candidates)
+
+  var rows = List<Row>()
+  for candidate in take candidates { rows.push(take candidate.row) }
+  rows
+}
+
 pub fn Batch.finish_totals(take self) -> Map<Value, Value> {
   claim identical(result, old @totals)
   claim if old @total is some(total) {

@@ -77,13 +77,28 @@ pub fn Filter.conditions(self) -> List<Filter> {
   if self is :all_of(parts) { parts.flat_map(part => part.conditions()) } else { [self] }
 }
 
+pub spec fn agree_on(is_known: [Bool], first: Row, second: Row) -> Bool {
+  every column, known in is_known {
+    if known { first.get(column) == second.get(column) }
+  }
+}
+
 // Returns the conditions that can be tested while only some columns are known.
 pub fn Filter.screen(self, is_known: [Bool]) -> Filter {
+  // It rules out no row that could pass, whatever the other columns turn out to be.
+  claim every row: Row, whole: Row {
+    if agree_on(is_known, row, whole) and passes(whole, self) { passes(row, result) }
+  }
+
   if self is :all_of(parts) { return :all_of(parts.map(part => part.screen(is_known))) }
   if @uses_only(is_known) { self } else { :all_of([]) }
 }
 
 fn Filter.uses_only(self, is_known: [Bool]) -> Bool {
+  claim every row: Row, whole: Row {
+    if result and agree_on(is_known, row, whole) { passes(row, self) == passes(whole, self) }
+  }
+
   match self {
     :compare(column, _, _) | :one_of(column, _) => is_known.get(column) == true
     :negation(inner) => inner.uses_only(is_known)

@@ -4,6 +4,7 @@
 // need it, even if there are none.
 import ./batches { Batch, children_among }
 import ./costs { Estimate, Fallback }
+import ./filters { Filter, passes }
 import ./lookups { Lookups, conditions_without_totals }
 import ./reading { read_cheapest, read_rows }
 import ./related { Related, list_count, uses_totals }
@@ -115,14 +116,8 @@ pub fn select(
 
   // A total takes one query for all the rows that need it, so those are gathered first. No limit
   // can apply until it's known which of them pass.
-  screened = Selection {
-    table: selection.table,
-    filter: conditions_without_totals(selection, declared),
-    related: selection.related,
-  }
-
-  var (gathered, report) = fill_batch(edit database, declared, screened, parent_column, keys, none)
-  var rows = all_rows(gathered.finish())
+  screen = conditions_without_totals(selection, declared)
+  var (rows, report) = gather(edit database, declared, selection, screen, parent_column, keys)
   add_totals(edit database, declared, selection, edit rows, edit report.inner)
 
   var batch = Batch.new(selection, parent_column, keys, total)
@@ -130,13 +125,30 @@ pub fn select(
   (batch, report)
 }
 
-fn all_rows(take lists: Map<Value, List<Candidate>>) -> List<Row> {
-  var rows = List<Row>()
-  for _, candidates in take lists {
-    for candidate in take candidates { rows.push(take candidate.row) }
+// Returns the parents' children that pass `screen`, with their paths.
+fn gather(
+  edit database: Store,
+  declared: Schema,
+  selection: Selection,
+  screen: Filter,
+  parent_column: Size?,
+  keys: [Value],
+) -> (List<Row>, Report) {
+  claim if succeeds { read_cheapest.calls.size == 1 }
+
+  // Each parent has every one of those on a route that was read to its end, once.
+  claim if succeeds {
+    last read_rows returned some(filled) and every key in keys {
+      is_permutation(
+        children_among(result.0, parent_column, key),
+        children_among(filled.rows, parent_column, key).filter(row => passes(row, screen)),
+      )
+    }
   }
 
-  rows
+  screened = Selection { table: selection.table, filter: screen, related: selection.related }
+  (batch, report) = fill_batch(edit database, declared, screened, parent_column, keys, none)
+  (batch.into_rows(), report)
 }
 
 // Fills in the columns that need a flat query, which lookups have left null.

@@ -35,3 +35,20 @@ proof fn first_are_selected(
     )
   }
 }
+
+proof fn all_are_first(kept: [Candidate], offered: [Candidate]) {
+  require are_first(kept, offered, no_limit), offered.size <= no_limit
+  claim is_permutation(kept, offered) and is_permutation(rows_of(kept), rows_of(offered))
+}
+
+proof fn children_are_appended(
+  rows: [Row],
+  more: [Row],
+  parent_column: Size?,
+  key: Value,
+  other: Value,
+) {
+  require every row in more { is_child(row, parent_column, key) }
+  claim children_among(rows + more, parent_column, other)
+    == children_among(rows, parent_column, other) + if other == key { more } else { [] }
+}
