@@ -4,6 +4,7 @@ import random
 import system { FakeDisk }
 import ./catalog
 import ./changes
+import ./queries
 import ./storage/nodes { NodeFile }
 import ./tables
 
@@ -33,10 +34,15 @@ fn write_gallery(seed: u64) {
   changes.write("db", lines)
 }
 
-// Returns how many times `work` reads the file of nodes. What it writes isn't committed.
-fn reads_by<E>(work: fn(edit Store, Schema) fails E) -> Int {
+fn open_without_cache() -> Store {
   var database = store.open("db")
   database.file = NodeFile.new(io.open_to_write("db/nodes-1"), database.file.end, max_cached: 0)
+  database
+}
+
+// Returns how many times `work` reads the file of nodes. What it writes isn't committed.
+fn reads_by<E>(work: fn(edit Store, Schema) fails E) -> Int {
+  var database = open_without_cache()
   before = Disk.read_at.calls.size
   work(edit database, catalog.schema_of(database))
   Disk.read_at.calls.size - before
@@ -70,4 +76,21 @@ test "however many keys are sought, in whatever order, it costs no more than a f
   })
 
   expect written <= 2 * images
+}
+
+fn output_from(take database: Store, request: Str) -> List<u8> {
+  var output = List<u8>()
+  queries.answer(database, request, shows_plans: false, piece => output.extend(piece))
+  output
+}
+
+test "a path that gives up seeking for a scan finds the same values" {
+  write_gallery(each(1, 2, 3))
+  request = each(
+    `posts(where image.data != null) { id }`,
+    `posts(order by next(where link > 300).next.link limit 50) { id }`,
+    `posts.sum(next(where image.id = null).link)`,
+  )
+
+  expect output_from(open_without_cache(), request) == output_from(store.open("db"), request)
 }

@@ -136,6 +136,16 @@ test "a bad request is reported with its place" with scenarios {
   })
 }
 
+test "a total is printed on one line, and a mistake in one prints no result" with scenarios {
+  with_blog(() => {
+    expect run_command("query db 'authors.sum(posts.count())'") == CommandResult { stdout: "5\n" }
+    expect run_command("query db 'posts.sum(title)'")
+      == failure(1, "line 1, column 11: sum adds ints, but title is a text")
+    expect run_command("query db -", input: "posts.max(" + "author.posts.max(".repeat(250))
+      == failure(1, "the request is nested too deeply")
+  })
+}
+
 test "the flat plans follow the result" with scenarios {
   with_blog(() => {
     expect run_command("query db - --plans", input: latest_request).stdout.bytes

@@ -4,7 +4,7 @@
 set -eu
 
 cat > schema <<'END'
-table posts { key id: int, day: int, one image: images.post = id }
+table posts { key id: int, day: int, one image: images.post = id, one cover: images.post = day }
 table images { key post: int, data: text? }
 END
 
@@ -25,6 +25,8 @@ put_image() {
 } | "$PROGRAM" write blog -
 timeout 30 "$PROGRAM" query blog 'posts(order by day) { image { post } }' > joined
 [ "$(grep -c '"post"' joined) $(grep -c null joined)" = "200 199800" ]
+timeout 30 "$PROGRAM" query blog 'posts(where cover.data != null) { id }' > filtered
+[ "$(grep -c '"id"' filtered)" = 200 ]
 
 # Small rows follow one that's larger than the whole cache.
 "$PROGRAM" define huge schema
