@@ -118,8 +118,9 @@ pub fn Batch.has_parent_of(self, row: Row) -> Bool {
   @has_parent(if @parent_column is some(column) { row[column] } else { top_key })
 }
 
-// Returns whether the row passed the filter and has a parent in the batch.
-pub fn Batch.offer(edit self, take row: Row) -> Bool {
+// Returns whether the row passed the filter and has a parent in the batch. It's inline because a
+// scan calls it for every row.
+pub inline fn Batch.offer(edit self, take row: Row) -> Bool {
   claim identical(@selection, old @selection) and @parent_column == old @parent_column
   claim @total == old @total and every key: Value { @has_parent(key) == (old self).has_parent(key) }
   claim @rows == old @rows + [old row]

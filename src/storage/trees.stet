@@ -85,7 +85,8 @@ pub fn Tree.range(
 
 pub fn Cursor.remaining(self) -> Int { @high - @low }
 
-pub fn Cursor.next(edit self, edit file: NodeFile) -> Entry? {
+// This is inline because a scan calls it for every row.
+pub inline fn Cursor.next(edit self, edit file: NodeFile) -> Entry? {
   if @low == @high { return none }
 
   (rank, step) = if @direction is :ascending { (@low, 1) } else { (@high - 1, -1) }
