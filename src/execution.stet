@@ -47,6 +47,7 @@ pub fn run(edit database: Store, declared: Schema, plan: Plan) -> List<Answer> {
 
   var answers = List<Answer>()
   for number, query in plan.queries {
+    // Each query's parents have been answered before it.
     invariant are_answers_to(plan.queries[..number], answers)
     invariant read_cheapest.calls.size == query_count(plan.queries[..number])
 

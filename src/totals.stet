@@ -55,7 +55,6 @@ pub proof fn reading_order_is_ignored(
   claim is_total_for(value, total, rows, selection) == is_total_of(value, total, list)
 
   matching = rows.filter(row => passes(row, selection.filter))
-  prove is_permutation(list, matching)
   permuting_keeps_values(total, list, matching)
 }
 

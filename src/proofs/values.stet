@@ -39,11 +39,10 @@ proof fn wide_numbers_branch(low: Int, high: Int) {
 
   if low >= 0 {
     magnitudes_branch(low, high)
-    prefix_keeps_branch([5], magnitude_bytes(low), magnitude_bytes(high))
   } else if high < 0 {
+    // Below zero, the greater magnitude comes first.
     magnitudes_branch(-high, -low)
     inverting_swaps(magnitude_bytes(-high), magnitude_bytes(-low))
-    prefix_keeps_branch([2, 255], inverted(magnitude_bytes(-low)), inverted(magnitude_bytes(-high)))
   }
 }
 
@@ -57,10 +56,8 @@ proof fn magnitudes_branch(low: Int, high: Int) {
   if a.size == b.size {
     big_endian_order(a, b)
     equal_sizes_branch(a, b)
-    prefix_keeps_branch(ones + [0], a, b)
   } else {
     rest = repeated_byte(1, b.size - a.size) + [0] + b
-    prove magnitude_bytes(high) == ones + rest
     prefix_keeps_branch(ones, [0] + a, rest)
   }
 }
