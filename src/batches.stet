@@ -149,6 +149,14 @@ pub inline fn Batch.offer(edit self, take row: Row) -> Bool {
   true
 }
 
+pub fn Batch.offer_all(edit self, take rows: List<Row>) {
+  claim identical(@selection, old @selection) and @parent_column == old @parent_column
+  claim @total == old @total and every key: Value { @has_parent(key) == (old self).has_parent(key) }
+  claim @rows == old @rows + old rows
+
+  for row in take rows { _ = @offer(row) }
+}
+
 // Returns each parent's rows, in order.
 pub fn Batch.finish(take self) -> Map<Value, List<Candidate>> {
   claim every _, rows in result { rows.size <= (old @selection.limit else rows.size) }

@@ -1,7 +1,7 @@
 // Runs a plan's flat queries.
 import ./batches { children_among, rows_of }
 import ./plans { FlatQuery, Join, Parent, Plan, query_count }
-import ./reading { read_cheapest }
+import ./reading { read_cheapest, read_rows }
 import ./related { list_count }
 import ./requests { is_selected }
 import ./schema { Schema }
@@ -139,6 +139,9 @@ fn run_query(edit database: Store, declared: Schema, query: FlatQuery, keys: [Va
 
   // The lists are made from the rows of a route that was read to its end.
   claim if succeeds { is_answer_to(query, result) }
+  claim if succeeds and query.count() == 1 {
+    last read_rows returned some(filled) and result.seen == filled.rows
+  }
 
   selection = query.source.selection
   parent_column = query.parent?.relation.child_column
@@ -186,6 +189,7 @@ fn join_lists(
     read_cheapest.calls.size == joins.sum(join => list_count(join.source.selection))
   }
 
+  claim if succeeds and read_cheapest.calls.size == 0 { read_rows never called }
   claim if succeeds {
     every key: Value { result.has(key) == (old kept).has(key) }
   }

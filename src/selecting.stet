@@ -52,6 +52,10 @@ pub fn select_totals(
     }
   }
 
+  claim if succeeds and list_count(selection) == 0 {
+    last read_rows returned some(filled) and result.seen == filled.rows
+  }
+
   if selection.limit is none {
     (batch, report) = select(edit database, declared, selection, parent_column, keys, total)
     seen = batch.rows
@@ -79,6 +83,7 @@ fn add_argument(
   edit reports: Reports,
 ) {
   claim if succeeds { read_cheapest.calls.size == argument.list_count() }
+  claim if succeeds and argument.list_count() == 0 { read_rows never called }
   claim every key: Value { kept.has(key) == (old kept).has(key) }
 
   link = argument.relation.parent_column
@@ -110,6 +115,18 @@ pub fn select(
     last read_rows returned some(filled) and result.0.rows == filled.rows
   }
 
+  // Or it has those that were gathered from one, each once.
+  claim if succeeds and list_count(selection) > 0 {
+    any gather(_, _, _, _, _, sought) returned gathered {
+      sought == keys
+        and differ_only_after(
+          gathered.0,
+          result.0.rows,
+          declared.tables[selection.table].columns.size,
+        )
+    }
+  }
+
   if not uses_totals(selection) {
     return fill_batch(edit database, declared, selection, parent_column, keys, total)
   }
@@ -121,8 +138,13 @@ pub fn select(
   add_totals(edit database, declared, selection, edit rows, edit report.inner)
 
   var batch = Batch.new(selection, parent_column, keys, total)
-  for row in take rows { _ = batch.offer(row) }
+  batch.offer_all(rows)
   (batch, report)
+}
+
+spec fn differ_only_after(rows: [Row], others: [Row], width: Int) -> Bool {
+  rows.size == others.size
+    and every i, row in rows, column in 0..width { row.get(column) == others[i].get(column) }
 }
 
 // Returns the parents' children that pass `screen`, with their paths.
@@ -160,6 +182,10 @@ fn add_totals(
   edit reports: Reports,
 ) {
   claim if succeeds { read_cheapest.calls.size == list_count(selection) }
+  claim if succeeds and list_count(selection) == 0 { read_rows never called }
+  claim if succeeds {
+    differ_only_after(old rows, rows, declared.tables[selection.table].columns.size)
+  }
 
   width = declared.tables[selection.table].columns.size
   for number, wanted in selection.related {
@@ -185,6 +211,7 @@ fn related_values(
   edit reports: Reports,
 ) -> Map<Value, Value> {
   claim if succeeds { read_cheapest.calls.size == wanted.list_count() }
+  claim if succeeds and wanted.list_count() == 0 { read_rows never called }
 
   links.retain(link => link is not :null)
   keys = ascending(links)
@@ -241,6 +268,7 @@ pub fn single_children(
   edit reports: Reports,
 ) -> Map<Value, Frozen<Row>> {
   claim if succeeds { read_cheapest.calls.size == list_count(selection) }
+  claim if succeeds and list_count(selection) == 0 { read_rows never called }
 
   source = declared.tables[selection.table]
   screen = conditions_without_totals(selection, declared)
