@@ -62,12 +62,40 @@ renames it. Everything after NAME is optional, and with no braces you get every 
 `=`, `!=`, `<`, `<=`, `>`, `>=`, `in (1, 2)`, `not`, `and`, `or` and parentheses. A bool column can
 stand alone. Values are written as in JSON.
 
+### Paths and totals
+Wherever a request takes a column, as a field, in a filter or in an order, it takes these too.
+
+| Write | To get |
+|-|-|
+| `author.country`, `post.author.name`, `author.posts.count()` | a value from a single child, or null if that child would be null |
+| `comments.count()` | the number of rows in a list |
+| `posts.sum(likes)` | the sum of its ints, which skips nulls, is 0 with none, and is exact even beyond an int's range |
+| `posts.min(title)`, `posts.max(published)` | its least or greatest value, which skips nulls, and is null with none |
+
+An argument may be a path or a total of the child, as in `posts.sum(comments.count())`. Each relation
+takes its usual parentheses, so `posts(order by published desc limit 3).sum(likes)` covers an author's
+three latest. Neither takes braces.
+
+    posts(where author.country = "UK" order by comments.count() desc limit 20) { title author.name }
+
+- A filter on a path or a total keeps or drops the row itself, before the limit applies. One in a single
+  child's own parentheses only makes that child null.
+- A field with no label takes its last name, such as `name` or `sum`. Filters and orders can't use labels.
+- A whole request may be a total, such as `posts(where draft).count()`, which prints just that value.
+- Each list that's written takes one flat query, so a total that's both sorted by and shown takes two.
+  [This request](examples/popular.request) has [four](examples/popular.plans).
+
 ## How it works
 - **Planning.** src/plans.stet flattens the request. For each flat query, src/routes.stet lists the
   seeks and scans that could serve it, and src/costs.stet picks one by counting the entries in their
   ranges. An index on the parent's key and then the order lets each parent's seek stop at the limit.
   How rare a filter is can only be guessed, so the first choice may be wrong. If it overruns its
   estimate by what the safest route can cost, it's given up, and the query starts again on that one.
+- **Paths and totals.** A path in a filter or an order is looked up as rows are read, once for each key,
+  so the query can still stop at its limit. If those seeks come to cost a scan of the child's table, it's
+  scanned. A total in a filter or an order can't stop early: src/selecting.stet gathers all the rows that
+  pass the other conditions, runs the total's query once for them, and then applies the limit. A total
+  that's a field is only worked out for the rows that are shown.
 - **Storage.** src/storage has copy-on-write B+ trees with checksums. A transaction appends nodes,
   syncs them, and then replaces a small head file. Writers take turns, and a query reads one snapshot
   without waiting.
@@ -75,25 +103,35 @@ stand alone. Values are written as in JSON.
   (350 MB of JSON) took 4 s and 1.3 GB. On those, 10 authors with 3 posts each and their comments took
   3 ms, and the request above took 2 s for all 50,000 authors. On 2 million comments, a filter that
   none passes, with an index's order and a limit, took 0.7 s, where a scan alone takes 0.3 s.
+  With 750,000 posts, the latest 20 took 10 ms, with their counts or by UK authors. The 20 most commented
+  took 2 s and 0.5 GB, with or without indexes. A total with no limit keeps none of its rows, unless its
+  own filter, order or argument uses another total.
 
 ## What's proved
 ### Queries
 These start from the parsed schema and request, and are about commands that succeed.
 
-- **The number of queries.** A request runs exactly one flat query for each list in it, whatever the
-  data. Within it, that query may seek many keys, or give up on one route and take another.
+- **The number of queries.** A request runs exactly one flat query for each list that's written in it,
+  whether fetched or totalled, and whatever the data. Within it, that query may seek many keys, or give up on one route and take another.
 - **The lists.** At every depth, a list has the right rows out of those that its flat query read: the
   parent's own children that pass the filter, in the order asked for, up to the limit. So a limit
   applies to each parent, a childless parent has `[]`, and no sibling list or single child repeats or
-  drops a row.
-- **The text.** The JSON that's built has exactly those lists, with one object for each row, and each
-  field once. src/results.stet states this rule and the one before.
+  drops a row. If the filter or order uses paths or totals, it goes by the values that each row was given.
+- **The totals.** A total is the exact count, sum, least or greatest of the list that the rule above
+  would give, however large the sum. This leaves out a total that has a limit, and whose argument is a
+  path or a total.
+- **The text.** The JSON that's built has exactly those lists and totals, with one object for each row,
+  and each field once. src/results.stet states this rule and the two before.
 - **No double counting.** A flat query is given no parent's key twice, and considers each row that it
   fetches once. It keeps none from a route that it gave up.
+- **Waiting for totals.** A query that filters or sorts by a total first sifts the rows that it read. It
+  then chooses among all those that are left, each once, with their own columns unchanged. That it sifts
+  them by just the filter's conditions that need no total is only tested.
 
 It isn't proved that a flat query reads the rows that it should, so one that missed a row, or stopped
-too early, would still meet these rules. Nor is it proved which row a single child is, or that the JSON
-reaches standard output.
+too early, would still meet these rules. Nor is it proved which row a single child is, that the value of
+a path or a total reaches the right row for its filter, order or argument, or that the JSON reaches
+standard output.
 
 ### Storage
 The data is in a file of nodes, and a small head file says which nodes are current. A commit replaces
@@ -113,6 +151,8 @@ and files that are cleared away are the unused ones, and that a failure gives it
   the rows that it should. Random schemas, rows and requests are compared with a model that searches
   once for each parent. The keys are of each type and in any column, the ints include the least and
   the greatest, and the tables have up to hundreds of rows. A script tries a few requests on 610,000.
+- The same for paths and totals, in every place, against a model that fetches each list and works the
+  total out. A script checks how many rows they read with 750,000 posts and 2 million comments.
 - That the planner seeks for a few rows and scans for many, and that it gives up on a wrong guess, as
   when few rows pass a filter or one parent has most of the children. These are chosen examples, and
   the route that it takes isn't always the cheapest.
