@@ -1,7 +1,11 @@
 # Notes
 
 ## Open questions about the spec
-None.
+- **Should a page be able to end on a sum beyond an int's range?** A number in `after` must be an int, so
+  such a row can't be named, and the request exits with 1. Paging goes on only from a row whose sum fits.
+- **Do an order's terms that follow the key count in `after`?** They take values, so here they do:
+  `order by id, title after (5, "M")` keeps row 5 if its title is now past "M". That only shows if the
+  row has changed, or the values are made up.
 
 ## Rules that must always hold
 1. The number of flat queries depends only on my request's shape: one for each list that's written
@@ -15,6 +19,8 @@ None.
 7. A damaged file gives me an error, and never a wrong answer.
 8. A total is exactly what I'd get by fetching that list and working it out myself, whatever the
    indexes, and whatever else I ask for beside it.
+9. When I go from each page's last row to the next page, and nothing is written meanwhile, no row is
+   skipped, repeated or out of order.
 
 ## Other rules
 - The table's key breaks ties, in the direction of the last term of the order, so "latest 3" prefers
@@ -24,6 +30,9 @@ None.
 - Null equals null, and is neither less nor greater than anything. There's no third truth value, so
   `x != 1` and `not x < 1` both accept a null.
 - Nulls come first in ascending order, and texts are ordered by code point.
+- `after` goes by the order, and not by a filter's `<` and `>`, so nulls are after every other value of a
+  descending term. Like `=`, it takes null for any column, even the key.
+- A nested list's `after` is the same for every parent.
 - A null relates to nothing: its list is empty and is totalled as such, and its single child is null.
 - Relations aren't foreign keys. A row may name a parent that doesn't exist, and deletes don't cascade.
 - A single child takes an order and a limit too, but only `limit 0` has an effect, and makes it null.
