@@ -1,6 +1,7 @@
 // Conditions on a row, and the language that they're written in.
 import json
 import scan { Scanner }
+import ./positions { Position, is_after }
 import ./related
 import ./requests { Selection }
 import ./schema { Column, Schema, Table }
@@ -23,6 +24,7 @@ pub type Filter =
   | negation(Filter)
   | all_of(List<Filter>)
   | any_of(List<Filter>)
+  | after(Position)  // It's written after the order, and not in `where`.
 
 // What a filter means. Null equals itself, and is neither less nor greater than anything.
 pub spec fn passes(row: Row, filter: Filter) -> Bool {
@@ -33,6 +35,7 @@ pub spec fn passes(row: Row, filter: Filter) -> Bool {
     :negation(inner) => not passes(row, inner)
     :all_of(parts) => every part in parts { passes(row, part) }
     :any_of(parts) => any part in parts { passes(row, part) }
+    :after(position) => is_after(row, position.marks)
   }
 }
 
@@ -69,7 +72,12 @@ pub fn Filter.accepts(self, row: Row) -> Bool {
     :negation(inner) => not inner.accepts(row)
     :all_of(parts) => parts.all(part => part.accepts(row))
     :any_of(parts) => parts.any(part => part.accepts(row))
+    :after(position) => position.is_before(row)
   }
+}
+
+pub fn Filter.and_after(take self, take position: Position) -> Filter {
+  :all_of([self, :after(position)])
 }
 
 // Returns conditions that all hold just when this filter does, with no `and` at their top.
@@ -103,6 +111,7 @@ fn Filter.uses_only(self, is_known: [Bool]) -> Bool {
     :compare(column, _, _) | :one_of(column, _) => is_known.get(column) == true
     :negation(inner) => inner.uses_only(is_known)
     :all_of(parts) | :any_of(parts) => parts.all(part => part.uses_only(is_known))
+    :after(position) => position.marks.all(mark => is_known.get(mark.term.column) == true)
   }
 }
 
@@ -175,7 +184,8 @@ fn read_values(edit input: Scanner, column: Column) -> Set<Value> {
   values
 }
 
-fn read_value(edit input: Scanner, column: Column) -> Value {
+// `context` is added to the message for a wrong value.
+pub fn read_value(edit input: Scanner, column: Column, context: Str = "") -> Value {
   if eat_keyword(edit input, "null") { return :null }
 
   offset = next_offset(edit input)
@@ -189,7 +199,7 @@ fn read_value(edit input: Scanner, column: Column) -> Value {
 
   value else fail input.error_at(
     offset,
-    "expected a value of type {column.kind.name} for {column.name}",
+    "expected a value of type {column.kind.name} for {column.name}{context}",
   )
 }
 
@@ -206,7 +216,7 @@ fn eat_quoted(edit input: Scanner) -> Text? {
   if json.has_lone_surrogate(quoted) { none } else { json.unquote(quoted) }
 }
 
-// Writes the filter so that `read` would give it back.
+// Writes the filter as a request would have it.
 pub fn Filter.spell(self, source: Table) -> Text {
   match self {
     :compare(column, operator, value) =>
@@ -216,6 +226,7 @@ pub fn Filter.spell(self, source: Table) -> Text {
     :negation(inner) => "not {inner.spell_as_term(source)}"
     :all_of(parts) => parts.map(part => part.spell_as_term(source)).join(" and ")
     :any_of(parts) => parts.map(part => part.spell_as_term(source)).join(" or ")
+    :after(position) => position.spell()
   }
 }
 

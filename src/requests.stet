@@ -6,6 +6,7 @@
 //     }
 import scan { Scanner }
 import ./filters { Filter, passes }
+import ./positions
 import ./related { Ending, Related }
 import ./schema { Cardinality, Relation, Schema, Table }
 import ./storage/trees { Direction }
@@ -20,7 +21,7 @@ pub data OrderTerm { column: Size, direction: Direction }
 // Which rows of a table each parent gets. The order ends with the table's key, so no rows tie.
 pub data Selection {
   table: Size,
-  filter: Filter = :all_of([]),
+  filter: Filter = :all_of([]),  // both `where` and `after`
   order: List<OrderTerm> = [],
   limit: Size? = none,
   related: List<Frozen<Related>> = [],  // the columns that follow the table's own
@@ -121,7 +122,7 @@ pub fn read_request(
   max_depth syntax.max_nesting
 
   source = declared.tables[number]
-  var selection = read_selection(edit input, declared, number)
+  var selection = read_selection(edit input, declared, name, number, cardinality)
   if needs_ending or input.skip_to_token() == '.' {
     ending = related.read_ending(edit input, declared, edit selection, name, cardinality)
     return Request { selection, ending }
@@ -172,7 +173,14 @@ fn read_field(edit input: Scanner, declared: Schema, source: Table) -> Field {
   Field { name: field_name, content: :children(relation, children) }
 }
 
-fn read_selection(edit input: Scanner, declared: Schema, number: Size) -> Selection {
+fn read_selection(
+  edit input: Scanner,
+  declared: Schema,
+  name: Name,
+  number: Size,
+  cardinality: Cardinality,
+) -> Selection {
+  key = declared.tables[number].key
   var selection = Selection { table: number }, order = List<OrderTerm>()
   if input.eat_token("(") {
     if eat_keyword(edit input, "where") {
@@ -180,13 +188,25 @@ fn read_selection(edit input: Scanner, declared: Schema, number: Size) -> Select
     }
 
     if eat_keyword(edit input, "order") { order = read_order(edit input, declared, edit selection) }
+
+    offset = next_offset(edit input)
+    if eat_keyword(edit input, "after") {
+      if cardinality is :one {
+        fail input.error_at(offset, "{name.text} is a single child, and only a list takes after")
+      }
+
+      source = related.widened(selection, declared)
+      position = positions.read(edit input, source, including_key(order, key))
+      selection.filter = selection.filter.and_after(position)
+    }
+
     if eat_keyword(edit input, "limit") { selection.limit = read_limit(edit input) }
     if not input.eat_token(")") {
-      fail input.error("expected where, order by and limit, in that order, or )")
+      fail input.error("expected where, order by, after and limit, in that order, or )")
     }
   }
 
-  selection.order = ending_with_key(order, declared.tables[number].key)
+  selection.order = ending_with_key(order, key)
   selection
 }
 
@@ -211,9 +231,15 @@ fn read_order(edit input: Scanner, declared: Schema, edit selection: Selection) 
   }
 }
 
-// The key follows the last term's direction, so that one pass over an index can give the order.
+// The terms that follow the key never decide between two rows.
 fn ending_with_key(order: [OrderTerm], key: Size) -> List<OrderTerm> {
   if order.find_where(term => term.column == key) is some(at) { return copy order[..at + 1] }
+  including_key(order, key)
+}
+
+// The key follows the last term's direction, so that one pass over an index can give the order.
+fn including_key(order: [OrderTerm], key: Size) -> List<OrderTerm> {
+  if order.any(term => term.column == key) { return copy order }
   order + [OrderTerm { column: key, direction: order.last()?.direction else :ascending }]
 }
 

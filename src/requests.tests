@@ -45,7 +45,7 @@ test error_in {
   `authors(order name)`                => "15: expected by"
   `authors(order by name, name)`       => "24: the order has name twice"
   `authors(limit -1)`                  => "15: expected a limit from 0 to 2^56"
-  `authors(limit 1 order by name)`     => "17: expected where, order by and limit, in that order, or )"
+  `authors(limit 1 order by name)`     => "17: expected where, order by, after and limit, in that order, or )"
 }
 
 test "a request that's nested too deeply is refused" {
