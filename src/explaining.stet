@@ -4,7 +4,7 @@ import ./execution { Answer }
 import ./filters { Filter }
 import ./plans { Parent, Plan, Source }
 import ./related
-import ./requests { Selection }
+import ./requests { OrderTerm, Selection }
 import ./schema { Relation, Schema, Table }
 import ./selecting { Report, Reports }
 import ./totals { Total }
@@ -71,8 +71,15 @@ fn Description.start_query(
     lines.push("batch by {above.condition(@declared)}, for {keys} from query {above.query}")
   }
 
-  if selection.filter != :all_of([]) { lines.push("where {selection.filter.spell(source)}") }
-  lines.push("order by {order_of(selection, source)}")
+  (filter, after) = selection.filter.where_and_after()
+  if filter != :all_of([]) { lines.push("where {filter.spell(source)}") }
+  if after is some(position) {
+    lines.push("order by {order_of(position.marks.map(mark => mark.term), source)}")
+    lines.push(position.spell())
+  } else {
+    lines.push("order by {order_of(selection.order, source)}")
+  }
+
   if selection.limit is some(limit) {
     lines.push(if link is none { "limit {limit}" } else { "limit {limit} for each parent" })
   }
@@ -151,8 +158,8 @@ fn Link.condition(self, declared: Schema) -> Text {
   "{own.name} = {@path}.{theirs.name}"
 }
 
-fn order_of(selection: Selection, source: Table) -> Text {
-  terms = selection.order.map(term => {
+fn order_of(order: [OrderTerm], source: Table) -> Text {
+  terms = order.map(term => {
     source.columns[term.column].name + if term.direction is :descending { " desc" } else { "" }
   })
 

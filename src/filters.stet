@@ -80,6 +80,11 @@ pub fn Filter.and_after(take self, take position: Position) -> Filter {
   :all_of([self, :after(position)])
 }
 
+// Undoes `and_after`.
+pub fn Filter.where_and_after(self) -> (Filter, Position?) {
+  if self is :all_of([written, :after(position)]) { (written, position) } else { (self, none) }
+}
+
 // Returns conditions that all hold just when this filter does, with no `and` at their top.
 pub fn Filter.conditions(self) -> List<Filter> {
   if self is :all_of(parts) { parts.flat_map(part => part.conditions()) } else { [self] }

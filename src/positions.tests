@@ -155,6 +155,20 @@ test "after can still name a table, a column or a relation" {
   }
 }
 
+fn plan_lines(request: Str) -> List<Text> {
+  plans = printed(request, shows_plans: true).cut_text("\n\n").1 else panic("the plans follow")
+  plans.lines().map(line => "{line.trim()}")
+}
+
+test "the plans show it, below the terms that it has values for" {
+  write_blog()
+  expect plan_lines(`posts(where not draft order by title desc after ("M", 11) limit 2)`)[4..8]
+    == [`where not draft = true`, `order by title desc, id desc`, `after ("M", 11)`, `limit 2`]
+  expect plan_lines(`posts(order by id, likes after (11, null)).count()`)[3..7]
+    == [`from posts`, `order by id, likes`, `after (11, null)`, `total count()`]
+  expect plan_lines(`authors(order by posts(after (12)).count())`).has(`after (12)`)
+}
+
 test "a mistake is named, with its place" {
   write_blog()
   for (request, expected) in [
