@@ -2,6 +2,7 @@
 // rows and requests. The model calls none of the engine's code.
 import json
 import random { Rng }
+import scan
 import system { FakeDisk }
 import ./batches { Batch }
 import ./changes
@@ -191,7 +192,7 @@ fn World.random_term(self, edit rng: Rng, reach: Int) -> Term {
 fn World.random_related(self, edit rng: Rng, reach: Int, link: Link) -> Term {
   ask = if rng.below(3) == 0 { Ask {} } else { @random_ask(edit rng, 0, reach - 1) }
   if not link.is_list {
-    return :through(link, ask, none, @random_term(edit rng, reach - 1))
+    return :through(link, ask.allowed_for(link), none, @random_term(edit rng, reach - 1))
   }
 
   function = pick(edit rng, ["count", "sum", "sum", "min", "max"])
@@ -335,6 +336,7 @@ fn Test.list_count(self) -> Int {
 type Ask {
   tests: List<Test> = [],
   order: List<(Term, Bool)> = [],
+  after: List<Amount>? = none,
   limit: Int? = none,
   inner: List<(Link, Ask)> = [],
   terms: List<Term> = [],  // more fields
@@ -342,18 +344,30 @@ type Ask {
 
 // Braces nest up to `depth`, and paths and totals up to `reach`.
 fn World.random_ask(self, edit rng: Rng, depth: Int, reach: Int = 0) -> Ask {
-  Ask {
+  var ask = Ask {
     tests: List.filled_by(pick(edit rng, [0, 0, 1, 1, 2, 3]), _ => @random_test(edit rng, reach)),
     order: random_columns(edit rng, rng.below(3)).map(column => {
       term = @random_term(edit rng, reach)
       (if term is :own(_) { Term.own(column) } else { term }, rng.below(2) == 0)
     }),
     limit: if rng.below(3) == 0 { none } else { pick(edit rng, [0, 1, 1, 2, 2, 3, 6]) },
-    inner: List.filled_by(
-      rng.below(depth + 1),
-      _ => (pick(edit rng, Link.all), @random_request(edit rng, depth - 1, reach)),
-    ),
+    inner: List.filled_by(rng.below(depth + 1), _ => {
+      link = pick(edit rng, Link.all)
+      (link, @random_request(edit rng, depth - 1, reach).allowed_for(link))
+    }),
   }
+
+  if rng.below(3) == 0 {
+    ask.after = ask.full_order().map(((term, _)) => {
+      if rng.below(12) == 0 { none } else { term.random_amount(self, edit rng) }
+    })
+  }
+
+  ask
+}
+
+fn Ask.allowed_for(self, link: Link) -> Ask {
+  if link.is_list { self } else { Ask { ..self, after: none } }
 }
 
 fn World.random_request(self, edit rng: Rng, depth: Int, reach: Int) -> Ask {
@@ -370,6 +384,12 @@ fn Ask.spell_options(self, world: World) -> Text {
   terms =
     @order.map(((term, is_down)) => "{term.spell(world)} {if is_down { "desc" } else { "asc" }}")
   if not terms.is_empty() { text.add(" order by {terms.join(", ")}") }
+  if @after is some(amounts) {
+    order = @full_order()
+    spelled = List.filled_by(order.size, i => order[i].0.spell_amount(world, amounts[i]))
+    text.add(" after ({spelled.join(", ")})")
+  }
+
   if @limit is some(limit) { text.add(" limit {limit}") }
   text + ")"
 }
@@ -381,18 +401,30 @@ fn Ask.spell(self, world: World) -> Text {
   text + " }"
 }
 
-fn Ask.position_of(self, view: View, record: Record) -> List<i128> {
-  is_last_down = @order.last()?.1 else false
-  (@order + [(Term.own(:id), is_last_down)]).map(((term, is_down)) => {
-    rank = term.amount_in(view, record) else -i128.max_value()
-    if is_down { -rank } else { rank }
+// Each term of the order, and then the key, unless the order already names it.
+fn Ask.full_order(self) -> List<(Term, Bool)> {
+  if @order.any(((term, _)) => term is :own(:id)) { return @order }
+  @order + [(Term.own(:id), @order.last()?.1 else false)]
+}
+
+fn Ask.amounts_in(self, view: View, record: Record) -> List<Amount> {
+  @full_order().map(((term, _)) => term.amount_in(view, record))
+}
+
+fn Ask.position_of(self, amounts: [Amount]) -> List<i128> {
+  order = @full_order()
+  List.filled_by(order.size, i => {
+    rank = amounts[i] else -i128.max_value()
+    if order[i].1 { -rank } else { rank }
   })
 }
 
 fn Ask.chosen(self, view: View, records: [Record]) -> List<Record> {
+  start = @after.map(amounts => @position_of(amounts))
   ordered = records
     .filter(record => @tests.all(each => each.passes(view, record)))
-    .map(record => (@position_of(view, record), record))
+    .map(record => (@position_of(@amounts_in(view, record)), record))
+    .filter(pair => start is none or (start is some(first) and first < pair.0))
     .sorted_by(pair => pair.0[..])
 
   ordered.first_items(@limit else ordered.size).map(pair => pair.1)
@@ -478,6 +510,56 @@ test "every path and total is what fetching its rows gives, wherever it's writte
 
 test "so is every path and total in large tables" {
   check_answers(each(4, 5, 6), :large, each(Kind.int, :text), reach: 1)
+}
+
+// Each page starts after the values that were printed for the last row of the one before.
+fn check_pages(seed: u64, scale: Scale, key_kind: Kind, reach: Int) {
+  var rng = random.new(seed), model = List.filled(2, List<Record>())
+  world = random_world(edit rng, scale, key_kind)
+  catalog.define("db", world.random_schema(edit rng))
+  changes.write("db", world.random_changes(edit rng, edit model))
+  for _ in 0..10 {
+    whole = Ask { ..world.random_ask(edit rng, 0, reach), after: none, limit: none }
+    terms = whole.full_order().map(((term, _)) => term.spell(world))
+    fields = List.filled_by(terms.size, i => "term{i}: {terms[i]}").join(" ")
+    start = "t0" + whole.spell_options(world).trim_suffix(")")
+    expected = printed_values("{start}) \{{fields}}")
+    size = 1 + rng.below(scale.key_count / 8)
+
+    var seen = List<List<Text>>(), after = ""
+    loop {
+      page = printed_values("{start}{after} limit {size}) \{{fields}}")
+      expect page == expected[seen.size..].first_items(size)
+      seen.extend(page)
+      last = page.last() else break
+      after = " after ({last.join(", ")})"
+      if last.any(value => is_wide(value)) {
+        expect output_for("{start}{after})") fails scan.ParseError { .. }
+        break
+      }
+    }
+  }
+}
+
+// Returns the values of each row's fields, whose names all start with "term".
+fn printed_values(request: Str) -> List<List<Text>> {
+  lines = output_for(request).cut_text("\n\n").0.lines().filter(line => line.contains("term"))
+  lines.map(line => {
+    members = line.trim_suffix(",").trim_suffix("}").split_text(`, "term`)
+    members.map(member => "{member.cut_text(": ").1 else panic("a member has a value")}")
+  })
+}
+
+fn is_wide(value: Str) -> Bool {
+  value.trim_prefix("-")[0].is_digit() and value.to_int() is none
+}
+
+test "going from page to page skips no row, repeats none, and keeps the order" (seed: u64) {
+  check_pages(seed, :small, each(Kind.all), reach: Int(seed % 2))
+}
+
+test "so does going through a large table" {
+  check_pages(each(1, 2, 3), :large, each(Kind.int, :text), reach: each(0, 1))
 }
 
 // The planner takes just one route, so this also tries those that it would pass over.
