@@ -103,6 +103,31 @@ test "a filter on a path can stop early, and a total reads just its own parents'
   }
 }
 
+test "a later page reads as few rows as the first" {
+  var database = league()
+  for (request, expected) in [
+    (`games(after (900) limit 3)`, "seek games: 3"),
+    (`games(order by id desc after (100) limit 3)`, "seek games: 3"),
+    (`games(order by id, goals after (900, 0) limit 3)`, "seek games: 3"),
+    (`games(order by day desc after (100, 100) limit 3)`, "seek games(day): 3"),
+    (`games(where goals != 0 order by day after (100, 100) limit 5)`, "seek games(day): 6"),
+    (`games(where side.id < 10 order by day after (109, 109) limit 3)`, "seek games(day): 13"),
+    (`games(order by team, day after (9, 909, 909) limit 9)`, "seek games(team, day): 9"),
+    (`games(where team = 3 order by day after (903, 903) limit 3)`, "seek games(team, day): 3"),
+    (`games(where goals = 1 order by goals, id after (1, 904) limit 2)`, "seek games: 14"),
+    (
+      `games(where team in (1, 2, 3) order by team desc, day after (2, 902, 902) limit 3)`,
+      "seek games(team, day): 6",
+    ),
+    (`teams { games(order by day desc after (100, 100) limit 3) }`, "seek games(team, day): 60"),
+    (`games(order by day after (989, 989)).count()`, "seek games(day): 10"),
+    (`games(where season.count() > 0 after (989))`, "seek games: 10"),
+    (`games(order by goals after (5, 0) limit 3)`, "scan games: 1000"),
+  ] {
+    expect choice(edit database, request) == expected
+  }
+}
+
 test "a total is worked out only for the rows that still need it" {
   var database = league()
   declared = catalog.schema_of(database)

@@ -180,12 +180,9 @@ fn route_of(estimate: Estimate, source: Table) -> Text {
 
   for bound in route.bounds { terms.push(bound.spell(source)) }
 
-  var text = if route.is_seek() {
-    "seek {route.index.name} on {terms.join(" and ")}"
-  } else {
-    "scan {route.index.name}"
-  }
-
+  var text = "{if route.is_seek() { "seek" } else { "scan" }} {route.index.name}"
+  if not terms.is_empty() { text.add(" on {terms.join(" and ")}") }
+  if route.start is some(start) { text.add(" {start.position.spell()}") }
   if route.early_stop is some(stop) { text.add(", {stop.direction.name} until the limit") }
   "{text} (cost {estimate.cost})"
 }

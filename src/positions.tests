@@ -167,6 +167,10 @@ test "the plans show it, below the terms that it has values for" {
   expect plan_lines(`posts(order by id, likes after (11, null)).count()`)[3..7]
     == [`from posts`, `order by id, likes`, `after (11, null)`, `total count()`]
   expect plan_lines(`authors(order by posts(after (12)).count())`).has(`after (12)`)
+  expect plan_lines(`posts(after (12) limit 2)`).last_items(2) == [
+    `chose seek posts after (12), ascending until the limit (cost 6)`,
+    `read 2 rows, returned 2`,
+  ]
 }
 
 test "a mistake is named, with its place" {

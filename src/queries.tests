@@ -9,7 +9,7 @@ import ./changes
 import ./costs
 import ./lookups { Lookups }
 import ./reading
-import ./routes
+import ./routes { KeyRange, Route }
 import ./values { Kind, Value }
 
 with Fs, Disk, FileInfo, FileControl = FakeDisk.new()
@@ -593,6 +593,12 @@ fn check_routes(seed: u64, scale: Scale, key_kind: Kind) {
         .map(record => layout.map(each => world.value(each, record[Int(each)])))
     })
 
+    // These are the rows of the earlier pages.
+    skipped = parents.sum(parent => {
+      related = model[0].filter(record => column.map(by => record[Int(by)] == parent) else true)
+      ask.skipped_count(View { world, model, number: 0 }, related)
+    })
+
     choices = routes.all(source, selection, parent_column)
     for estimate in costs.rank(edit database, source, choices, selection, keys) {
       empty = Batch.new(selection, parent_column, keys)
@@ -601,10 +607,37 @@ fn check_routes(seed: u64, scale: Scale, key_kind: Kind) {
         else panic("it may read any number of rows")
       if estimate.max_cost is some(most) { expect batch.row_count * estimate.row_cost <= most }
 
+      // A route that can stop early leaves them all out. But if the order goes on past the key, it
+      // has to look at the row that has the given key.
+      if estimate.route.early_stop is not none {
+        from_the_top = Route { ..estimate.route, start: none }
+        is_key_last = ask.full_order().last()?.0 is some(:own(:id))
+        expect rows_on(edit database, estimate.route, keys)
+          <= rows_on(edit database, from_the_top, keys) - skipped + Int(not is_key_last)
+      }
+
       lists = batch.finish()
       expect keys.map(key => lists[key].map(kept => kept.row)) == expected
     }
   }
+}
+
+// Returns how many records pass the filter, but aren't after the given values.
+fn Ask.skipped_count(self, view: View, records: [Record]) -> Int {
+  Ask { ..self, after: none, limit: none }.chosen(view, records).size
+    - Ask { ..self, limit: none }.chosen(view, records).size
+}
+
+fn rows_on(edit database: Store, route: Route, keys: [Value]) -> Int {
+  var count = 0
+  for number in 0..route.range_count(keys) {
+    KeyRange { low, high } = route.range(keys, number)
+    count += database.tree(route.index.name)
+      .range(edit database.file, low, high, :ascending)
+      .remaining()
+  }
+
+  count
 }
 
 // Returns a few values of a column, with no null and none twice.
