@@ -77,6 +77,10 @@ pub fn Filter.accepts(self, row: Row) -> Bool {
 }
 
 pub fn Filter.and_after(take self, take position: Position) -> Filter {
+  claim every row: Row {
+    passes(row, result) == (passes(row, old self) and is_after(row, old position.marks))
+  }
+
   :all_of([self, :after(position)])
 }
 
