@@ -84,7 +84,6 @@ pub proof fn pages_join_up(
     }
   } by {
     unseen_rows_are_later(matching, key, seen, unseen, position.marks, earlier.order)
-    permutation_transitive(page + rest.rows, later, unseen.rows)
     splits_join_up(matching, seen, unseen, page, rest, earlier.order)
   }
 }

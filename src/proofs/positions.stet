@@ -30,8 +30,6 @@ proof fn splits_join_up(
   require is_in_order(seen, order), is_in_order(page, order)
   claim leaves(matching, seen + page, rest, order) and is_in_order(seen + page, order)
   claim matching.size == seen.size + unseen.rows.size
-
-  prove every winner in seen, loser in page + rest.rows { not is_ahead(loser, winner, order) }
 }
 
 spec fn is_in_order(rows: [Row], order: [OrderTerm]) -> Bool {
@@ -54,9 +52,7 @@ proof fn unseen_rows_are_later(
   last = seen[seen.size - 1]
   no_row_is_after_itself(last, marks)
   all = seen + unseen.rows
-  prove is_keyed(all, order, key)
   prove every i in 0..seen.size - 1 { not is_after(seen[i], marks) } by {
-    keys_differ(all, key, i, seen.size - 1)
     marks_follow_the_order(last, seen[i], marks, order, key)
   }
 
@@ -72,8 +68,6 @@ proof fn keys_differ(rows: [Row], key: Size, i: Int, j: Int) {
   require 0 <= i < j < rows.size
   require rows.count(other => value_in(other, key) == value_in(rows[i], key)) == 1
   claim value_in(rows[i], key) != value_in(rows[j], key)
-
-  prove rows == rows[..j] + rows[j..]
 }
 
 proof fn no_row_is_after_itself(row: Row, marks: [Mark]) {
