@@ -42,3 +42,16 @@ test "a seek with only an upper bound skips the nulls" {
   expect route.range([:null], 0)
     == KeyRange { low: key_after(Value.null.key()), high: Value.int(5).key() }
 }
+
+test "a start goes on through a column that the filter fixes, wherever the index has it" {
+  options = each(
+    `where author_id = 4 order by published after ("b", 7) limit 3`,
+    `where published = "b" order by author_id after (4, 7) limit 3`,
+  )
+
+  routes = all(blog().tables[1], blog_request("posts({options})").selection, none)
+  [route] = routes.filter(each => not each.is_table and each.pins.is_empty())
+    else panic("one route has no pins")
+  expect route.range([:null], 0).low
+    == key_after(Value.int(4).key() + Value.text("b").key() + Value.int(7).key())
+}
