@@ -55,12 +55,28 @@ Each line is one change. A put replaces the whole row that has its key.
 
 ## Requests
 
-    NAME(where FILTER order by COLUMN desc, COLUMN limit N) { FIELD FIELD ... }
+    NAME(where FILTER order by COLUMN desc, COLUMN after (VALUE, ...) limit N) { FIELD FIELD ... }
 
 The top level names a table. A field is a column, or a relation in this same form, and `label: field`
 renames it. Everything after NAME is optional, and with no braces you get every column. A filter has
 `=`, `!=`, `<`, `<=`, `>`, `>=`, `in (1, 2)`, `not`, `and`, `or` and parentheses. A bool column can
 stand alone. Values are written as in JSON.
+
+### Pages
+To get the next page, repeat the request, and give `after` the values of the last row that you saw.
+
+    posts(where not draft order by published desc limit 2) { id title published }
+
+That ends with `{"id": 11, "title": "Engines", "published": "2026-03-09"}`, so the next page is:
+
+    posts(where not draft order by published desc after ("2026-03-09", 11) limit 2) { id title published }
+
+- `after` takes a value for each term of the order, and then the key, unless the order names it. With no
+  order, it takes only the key. So ask for those as fields.
+- The list keeps the rows that its order puts strictly after a row with those values, and then takes its
+  limit. That row needn't exist or pass the filter.
+- Values are written as for `=`, so one may be null, but a sum that's beyond an int's range is refused.
+- Any list takes it, at any depth, whether fetched or totalled. A single child doesn't.
 
 ### Paths and totals
 Wherever a request takes a column, as a field, in a filter or in an order, it takes these too.
@@ -91,6 +107,10 @@ three latest. Neither takes braces.
   ranges. An index on the parent's key and then the order lets each parent's seek stop at the limit.
   How rare a filter is can only be guessed, so the first choice may be wrong. If it overruns its
   estimate by what the safest route can cost, it's given up, and the query starts again on that one.
+- **Pages.** `after` is one more condition that each row is tested by. On a tree that's in the list's
+  order, it also moves the start of each range, so the earlier pages aren't read, however many rows tie.
+  With 750,000 posts, a page of 20 that's 700,000 rows down read 22 rows, as the first did. If no index
+  or key gives the order, a later page can take a scan, as the first does.
 - **Paths and totals.** A path in a filter or an order is looked up as rows are read, once for each key,
   so the query can still stop at its limit. If those seeks come to cost a scan of the child's table, it's
   scanned. A total in a filter or an order can't stop early: src/selecting.stet gathers all the rows that
@@ -114,9 +134,13 @@ These start from the parsed schema and request, and are about commands that succ
 - **The number of queries.** A request runs exactly one flat query for each list that's written in it,
   whether fetched or totalled, and whatever the data. Within it, that query may seek many keys, or give up on one route and take another.
 - **The lists.** At every depth, a list has the right rows out of those that its flat query read: the
-  parent's own children that pass the filter, in the order asked for, up to the limit. So a limit
-  applies to each parent, a childless parent has `[]`, and no sibling list or single child repeats or
-  drops a row. If the filter or order uses paths or totals, it goes by the values that each row was given.
+  parent's own children that pass the filter and come after any `after`, in the order asked for, up to
+  the limit. So a limit applies to each parent, a childless parent has `[]`, and no sibling list or single
+  child repeats or drops a row. If the filter or order uses paths or totals, it goes by the values that
+  each row was given.
+- **The pages.** Out of the same rows, with no key twice, the pages so far and the one that starts after
+  their last row are together what a single request would give. So none is skipped, repeated or out of
+  order. That the seek for a page passes over only earlier rows is only tested, as is reading the values.
 - **The totals.** A total is the exact count, sum, least or greatest of the list that the rule above
   would give, however large the sum. This leaves out a total that has a limit, and whose argument is a
   path or a total.
@@ -153,6 +177,9 @@ and files that are cleared away are the unused ones, and that a failure gives it
   the greatest, and the tables have up to hundreds of rows. A script tries a few requests on 610,000.
 - The same for paths and totals, in every place, against a model that fetches each list and works the
   total out. A script checks how many rows they read with 750,000 posts and 2 million comments.
+- The same for `after`, and that going from page to page by the printed values gives the whole list.
+  Every route that can stop early is checked to leave out the earlier pages, and a script counts the
+  rows that are read 700,000 rows down.
 - That the planner seeks for a few rows and scans for many, and that it gives up on a wrong guess, as
   when few rows pass a filter or one parent has most of the children. These are chosen examples, and
   the route that it takes isn't always the cheapest.
