@@ -47,3 +47,51 @@ The owner has decided that all six stay as they are. README.md warns of the firs
 - **Very wide tables.** Loading slows with the number of columns: 100 MB took 2 s with 100 columns, and
   13 s with 1,000.
 - **A byte-order mark** is accepted in changes, but refused in a schema.
+
+## 2027-01-07: a second review, after paths, totals and `after`
+
+### What was tried
+All of it was through the built program.
+
+- 525,000 random requests with paths, totals and `after`, against a model in another language. They had
+  keywords for names, odd texts, the least and greatest ints, deletes and changing indexes, on tables of
+  up to about 1,000 rows. Every result agreed, and so did every number of flat queries.
+- Deep pages, skewed parents, long `in` lists and totals of totals, on 750,000 posts and 2 million
+  comments. A deep page read few rows wherever an index or the key gave its order.
+- Paging by printed texts that hold every code point, 34 wrong or odd requests, each way of nesting to
+  500 and past it, paths into rows of 1 MB, and a query beside writes to a copy made of hard links.
+
+No wrong result or lost data was seen.
+
+### Bugs, worst first
+1. **A filter on a path to a long text takes gigabytes.** Take 100 authors, each with an `avatar` of
+   50 KB, and 750,000 posts of theirs, which is a database of 26 MB. Ask for
+   `posts(where author.avatar != null order by comments.count() desc limit 20) { id }`, or just for
+   `posts(where author.avatar != null) { id }`. Neither shows an avatar, and there are only 5 MB of
+   them. With the filter written as `author(where avatar != null).id != null`, each takes 0.2 s and about
+   0.2 GB, and so should these. Both passed 9.5 GB within 5 s, and were stopped there. With avatars of
+   5 KB they finish, in 3.8 GB, so at 50 KB they would need about 37 GB.
+2. **A filter that repeats a path takes minutes.** With 750,000 posts and 2 million comments (355 MB),
+   count the comments on the posts of 100 given authors and days:
+   `comments(where (post.author_id = 0 and post.published = "2020-01-01") or (post.author_id = 1 and …) or …).count()`.
+   It should take seconds, since it uses just two columns of one single child. The same 100 pairs inside
+   `post(where …).id != null` take 1.4 s and under 0.2 GB. It gave the right count after 135 s, in
+   10.8 GB. With 20 pairs it took 24 s and 2.2 GB.
+3. **A write to a copy made of hard links makes a query on the original report damage.** After
+   `cp -al db copy`, write 3 million rows to `db`, and start a query on it that takes a few seconds.
+   While that runs, do `nest compact db`, and then write one row to `copy`. The query should give its
+   answer, since it reads one snapshot, and NOTES.md makes the copy a database of its own. It exits with
+   3 and says "the database is damaged: the node at byte 49743593 of db/nodes-1 is cut short". Both
+   databases are sound, and the same query then succeeds.
+
+### Put to the owner
+NOTES.md names each of these, and each could hurt a user.
+
+- **A page that ends on a sum beyond an int's range can't be continued.** Its sum is printed, but `after`
+  refuses such a value with exit code 1, so the rest of the list is out of reach by pages.
+- **A row can come twice if the order has terms after the key.** `order by id, title after (10, "A")`
+  gives row 10 again once its title is "Looms", though a new title can't move it in that order.
+- **`after` takes null for the key, which no row has.** A caller that didn't fetch the key, and sends
+  null, gets no error. `posts(order by id desc after (null))` is `[]`, which looks like the list's end.
+- **A nested list's `after` is the same for every parent.** Going on from one author's last post skips
+  or repeats the other authors' posts. NOTES.md says that it's shared, but README.md doesn't warn of it.
