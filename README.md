@@ -129,33 +129,38 @@ three latest. Neither takes braces.
 
 ## What's proved
 ### Queries
-These start from the parsed schema and request, and are about commands that succeed.
+These are about commands that succeed, and start from the parsed schema and request. All but the first
+take the rows that a flat query found as given.
 
 - **The number of queries.** A request runs exactly one flat query for each list that's written in it,
-  whether fetched or totalled, and whatever the data. Within it, that query may seek many keys, or give up on one route and take another.
-- **The lists.** At every depth, a list has the right rows out of those that its flat query read: the
-  parent's own children that pass the filter and come after any `after`, in the order asked for, up to
-  the limit. So a limit applies to each parent, a childless parent has `[]`, and no sibling list or single
-  child repeats or drops a row. If the filter or order uses paths or totals, it goes by the values that
-  each row was given.
-- **The pages.** Out of the same rows, with no key twice, the pages so far and the one that starts after
-  their last row are together what a single request would give. So none is skipped, repeated or out of
-  order. That the seek for a page passes over only earlier rows is only tested, as is reading the values.
-- **The totals.** A total is the exact count, sum, least or greatest of the list that the rule above
-  would give, however large the sum. This leaves out a total that has a limit, and whose argument is a
-  path or a total.
-- **The text.** The JSON that's built has exactly those lists and totals, with one object for each row,
-  and each field once. src/results.stet states this rule and the two before.
-- **No double counting.** A flat query is given no parent's key twice, and considers each row that it
-  fetches once. It keeps none from a route that it gave up.
-- **Waiting for totals.** A query that filters or sorts by a total first sifts the rows that it read. It
-  then chooses among all those that are left, each once, with their own columns unchanged. That it sifts
-  them by just the filter's conditions that need no total is only tested.
+  whether fetched or totalled, and whatever the data. That query may seek many keys, or give up on one
+  route and take another.
+- **The lists.** At every depth, a list has the parent's own children that pass the filter and come
+  after any `after`, in the order asked for, up to the limit. So a limit applies to each parent, a
+  childless parent has `[]`, and no sibling list or single child repeats or drops a row.
+- **The totals.** A total is the exact count, sum, least or greatest of the list that you'd get by
+  fetching it, however large the sum. One kind is only tested: a total with a limit whose argument is a
+  path or a total, such as `posts(limit 3).sum(comments.count())`.
+- **The pages.** If `after` has the last row's values, and the rows haven't changed, the pages so far and
+  the next one are together what a single request would give. So no row is skipped, repeated or out of
+  order. This relies on two things that are only tested: that the key breaks every tie, and that `after`
+  reads each printed value back, for the right term of the order.
+- **The JSON.** It has exactly those lists and totals, with one object for each row, and each field once.
+- **No double counting.** Each row that a query fetches is considered once, and none is kept from a route
+  that it gave up. No parent's key is sought twice, but for a total inside a filter, an order, a path or
+  another total, that's only tested.
+- **Waiting for totals.** A query that filters or sorts by a total first narrows its rows down by its
+  other conditions. No row that's left is lost, repeated or changed while it waits for the totals. That
+  it narrows by the right conditions is only tested.
 
-It isn't proved that a flat query reads the rows that it should, so one that missed a row, or stopped
-too early, would still meet these rules. Nor is it proved which row a single child is, that the value of
-a path or a total reaches the right row for its filter, order or argument, or that the JSON reaches
-standard output.
+The claims are in src/queries.stet, src/results.stet, src/positions.stet and the code that those use.
+They leave these gaps, which only tests cover:
+
+- **Finding the rows.** A flat query that missed a row, fetched one twice, stopped too early or started a
+  page too late would still meet the rules above.
+- **Related values.** It isn't proved which row a single child is, or that a filter, an order or a total's
+  argument is given the right value for a path or a total.
+- **Printing.** It isn't proved that the JSON reaches standard output.
 
 ### Storage
 The data is in a file of nodes, and a small head file says which nodes are current. A commit replaces
