@@ -95,3 +95,53 @@ NOTES.md names each of these, and each could hurt a user.
   null, gets no error. `posts(order by id desc after (null))` is `[]`, which looks like the list's end.
 - **A nested list's `after` is the same for every parent.** Going on from one author's last post skips
   or repeats the other authors' posts. NOTES.md says that it's shared, but README.md doesn't warn of it.
+
+## 2027-01-07: a third review, of what surrounds the engine
+
+### What was tried
+All of it was through the built program. The second review's three bugs weren't tried again.
+
+- 135,000 steps of small writes, runs of deletes, new indexes, compactions and copies, with keys of up
+  to 9 KB. After each, a query agreed with a model in another language.
+- 1,635 runs of `write`, `define` and `compact`, with an error or a kill at each system call on a file
+  in turn. Each left the old state or the new, and could be run again.
+- Signals, closed and non-blocking streams, pipes that stall for two minutes, 300 writers at once, links
+  in paths, file permissions, repeated names in JSON, and every code point but NUL in an argument.
+- A file of 5 GB, 5,000 tables, indexed texts of up to 70 MB, keys chosen to collide in a hash, two
+  kinds of deep nesting together, and paths and totals on posts that have bodies.
+
+No lost data was seen.
+
+### Bugs, worst first
+1. **A write makes a private database readable by everyone.** With the usual umask of 022, define and
+   fill `db` from examples/likes.\*, and do `chmod 600 db/*`. Then do `nest compact db`, or just go on
+   writing: the 257th write of one small row compacted it. The rows should stay private, since their
+   owner made them so. The command exits with 0 and says nothing. `head` is still 600, so it looks as
+   if permissions are kept, but `nodes-2` is 644, and has every row in plain text. It goes the other way
+   too: files of 664 lose the group's right to write, and one `compact` under a umask of 077 leaves a
+   shared database's rows at 600.
+2. **A request that's given as an argument can search for the wrong text, without warning.**
+   - Put an author named "José", and ask for `authors(where name = "José")` from a script that's saved
+     in Latin-1, so that é is the byte E9. It should be refused, since NOTES.md says that a text has to
+     be Unicode, and the same bytes are refused on standard input, in changes and in a schema. It exits
+     with 0 and prints `[]`, and a count with `!=` includes José. `<` and `after` take such a text too.
+   - Valid text goes wrong as well, for the 128 private-use characters from U+10FE80 to U+10FEFF. Put a
+     row whose key `s` is U+10FEE9, and ask for `t(where s = "…")` with that character in UTF-8. It
+     should give the row, as it does on standard input. It prints `[]`, and the plan shows four other
+     characters. Yet the lone byte E9 does find that row.
+3. **Each path that's a field takes as much memory as the child's whole table.** Take 750,000 posts
+   with bodies of 2 KB, and 2 million comments, which is a database of 1.9 GB. Ask for
+   `comments { id post.title post.published post.likes post.draft post.slug post.lang post.cat post.author_id }`.
+   It should cost about what the same eight columns do in `post { … }`, which is 4 s and 2.3 GB, since
+   it has the same values from the same single child. It took 29 s and 14.3 GB, and each further path
+   adds 1.7 GB. Four paths took 7.4 GB. The second review's bug 2 is like this, but is about filters.
+
+### Put to the owner
+- **A query holds the columns that it wasn't asked for.** README.md says that it holds its flat rows, but
+  not that they're whole. On the posts above, `posts { id }` prints 13 MB and takes 2 GB.
+- **A small page that filters by a total holds the whole table.** README.md says that it can't stop
+  early. `posts(where comments.count() > 0 order by published desc limit 20) { id }` took 2 s and
+  2.2 GB, even with an index on `published`. So a table that's larger than memory can't be paged this way.
+- **A writer that waits its turn advises ending the other.** After 10 s it prints "waiting for the lock
+  on db: end the run that has it", and some words about WASI. It then succeeds. Loading the database
+  above took 16 s and compacting 5 GB took 15 s, so a user could be led to kill a sound job.
